@@ -1,0 +1,24 @@
+// What a lesson is made of.
+
+// Two concepts are the same if their names are equal.
+pub type Concept = Text
+
+// The title of a card, a choice or an option, and the line of the file that it's on.
+pub data Heading { title: Text, line: Int }
+
+pub data Card {
+  heading: Heading,
+  minutes: u32,
+  needs: List<Concept> = [],
+  teaches: List<Concept> = [],
+  notes: List<Text> = [],
+}
+
+// One of a choice's alternatives. It may have no steps, which makes the others optional.
+pub data Option { heading: Heading, steps: List<Step> }
+
+pub data Choice { heading: Heading, options: List<Option> } where options.size >= 2
+
+pub type Step = card(Card) | choice(Choice)
+
+pub data Lesson { title: Text? = none, prior: List<Concept> = [], steps: List<Step> }

@@ -1,0 +1,49 @@
+// Reads one line of a lesson file. How the lines fit together is the parser's job.
+import unicode
+import ./lesson { Concept }
+
+pub type Keyword = lesson | prior | card | minutes | needs | teaches | note | choice | option | end
+
+// A line such as `needs: mass, volume`.
+pub data Entry { keyword: Keyword, value: Text }
+
+pub type LineError = not_utf8 | control_character(Char) | unknown_keyword(Text) | no_keyword
+
+pub fn LineError.message(self) -> Text {
+  keywords = Keyword.all.map(keyword => keyword.name).join(", ")
+  match self {
+    :not_utf8 => "this line isn't UTF-8; save the file with that encoding"
+    :control_character(c) => "remove the control character U+{Int(c).hex(4).upper_ascii()}"
+    :unknown_keyword(word) => "\"{word}\" isn't a keyword; use one of {keywords}"
+    :no_keyword => "expected a keyword and a colon, as in \"card: Warm-up\""
+  }
+}
+
+// Makes text that looks the same compare equal: one space between words, and accents composed.
+fn tidy(bytes: [u8]) -> Text {
+  text = bytes.utf8() else fail LineError.not_utf8
+  for c in text.chars {
+    if c != '\t' and c.is_unsafe_to_print() { fail LineError.control_character(c) }
+  }
+
+  unicode.nfc(unicode.words(text).join(" "))
+}
+
+// Returns none for a blank line or a comment.
+pub fn read_entry(line: [u8]) -> Entry? {
+  text = tidy(line)
+  if text.is_empty() or text.starts_with("#") { return none }
+  if text.lower_ascii() == "end" { return Entry { keyword: :end, value: "" } }
+
+  (before, some(after)) = text.cut(':') else fail LineError.no_keyword
+  word = before.trim()
+  keyword = Keyword.from_name(word.lower_ascii()) else fail LineError.unknown_keyword(word)
+  Entry { keyword, value: after.trim() }
+}
+
+// Adds the concepts in an entry's value, which has commas between them, apart from any repeats.
+pub fn add_concepts(edit concepts: Set<Concept>, value: Str) {
+  for name in value.split(',') {
+    if not name.is_blank() { concepts.add(name.trim()) }
+  }
+}
