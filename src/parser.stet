@@ -1,0 +1,202 @@
+// Turns a lesson file into a Lesson, or into a list of all its mistakes. After a mistake it carries
+// on at the next line. Indentation means nothing, since `option` and `end` give the structure.
+import ./lesson { Card, Choice, Concept, Heading, Lesson, Option, Step }
+import ./syntax { Entry, add_concepts }
+
+pub data Mistake { line: Int, message: Text }
+
+// They're in the order of their lines.
+pub data Mistakes { all: List<Mistake> }
+
+// The rest of the program recurses once for each level, and this keeps it well within the stack.
+const max_nesting = 1000
+
+type OpenCard {
+  heading: Heading,
+  minutes: u32? = none,
+  needs: Set<Concept> = Set(),
+  teaches: Set<Concept> = Set(),
+  notes: List<Text> = [],
+  // One of its lines couldn't be read. That may have been its minutes, or the start of another
+  // card, so missing or repeated minutes aren't reported as well.
+  is_damaged: Bool = false,
+}
+
+type OpenChoice { heading: Heading, options: List<Option> = [] }
+
+type Parser {
+  line: Int = 0,
+  title: Text? = none,
+  prior: Set<Concept> = Set(),
+  steps: List<Step> = [],
+  has_steps: Bool = false,
+  choices: List<OpenChoice> = [],  // The innermost is last.
+  card: OpenCard? = none,
+  mistakes: List<Mistake> = [],
+}
+
+pub fn parse(file: [u8]) -> Lesson fails Mistakes {
+  var parser = Parser {}
+  for line in (file.strip_prefix("\u{feff}") else file).split('\n') {
+    parser.read_line(line.strip_suffix("\r") else line)
+  }
+
+  parser.finish()
+}
+
+fn Parser.read_line(edit self, line: [u8]) {
+  @line += 1
+  entry = syntax.read_entry(line) catch e { return @report_unreadable(e.message()) }
+  Entry { keyword, value } = entry else return
+  match keyword {
+    :lesson => @set_title(value)
+    :prior => if @is_at_top("prior") { add_concepts(edit @prior, value) }
+    :card => @open_card(value)
+    :minutes => @set_minutes(value)
+    :needs => if edit @current_card("needs") is some(card) { add_concepts(edit card.needs, value) }
+    :teaches => {
+      if edit @current_card("teaches") is some(card) { add_concepts(edit card.teaches, value) }
+    }
+    :note => if edit @current_card("note") is some(card) { card.notes.push(value) }
+    :choice => @open_choice(value)
+    :option => @open_option(value)
+    :end => @close_choice(value)
+  }
+}
+
+fn Parser.finish(take self) -> Lesson fails Mistakes {
+  @close_card()
+  for choice in @choices {
+    @mistakes.push(Mistake { line: choice.heading.line, message: "this choice has no \"end\"" })
+  }
+
+  if not @has_steps and @mistakes.is_empty() { @report_at(1, "the lesson has no cards") }
+  if not @mistakes.is_empty() {
+    fail Mistakes { all: @mistakes.sorted_by(each => each.line) }
+  }
+
+  Lesson { title: @title, prior: @prior.keys(), steps: @steps }
+}
+
+fn Parser.report_at(edit self, line: Int, message: Str) {
+  @mistakes.push(Mistake { line, message })
+}
+
+fn Parser.report(edit self, message: Str) { @report_at(@line, message) }
+
+fn Parser.report_unreadable(edit self, message: Str) {
+  @report(message)
+  if edit @card is some(card) { card.is_damaged = true }
+}
+
+// A `prior` line further down would look as if it applied only from there on, or to one option.
+fn Parser.is_at_top(edit self, keyword: Str) -> Bool {
+  if @has_steps {
+    @report("\"{keyword}:\" has to come before the first card or choice")
+  }
+
+  not @has_steps
+}
+
+fn Parser.heading(edit self, keyword: Str, title: Str) -> Heading {
+  if title.is_empty() { @report("\"{keyword}:\" needs a title after it") }
+  Heading { title, line: @line }
+}
+
+fn Parser.set_title(edit self, title: Str) {
+  if not @is_at_top("lesson") { return }
+  if @title is not none { @report("the lesson already has a title") }
+  @title = @heading("lesson", title).title
+}
+
+// Ends the card above, and checks that a card or a choice may start here.
+fn Parser.start_step(edit self) {
+  @close_card()
+  @has_steps = true
+  if @choices.last() is some(choice) and choice.options.is_empty() {
+    @report("expected \"option:\" first, in the choice on line {choice.heading.line}")
+  }
+}
+
+fn Parser.add_step(edit self, take step: Step) {
+  edit choice = @choices.last() else return @steps.push(step)
+
+  // If there's no option yet, start_step has reported that.
+  if edit choice.options.last() is some(option) { option.steps.push(step) }
+}
+
+fn Parser.open_card(edit self, title: Str) {
+  @start_step()
+  @card = OpenCard { heading: @heading("card", title) }
+}
+
+fn Parser.current_card(edit self, keyword: Str) -> edit OpenCard? {
+  if @card is none { @report("\"{keyword}:\" has to be under a \"card:\" line") }
+  @card
+}
+
+fn Parser.set_minutes(edit self, digits: Str) {
+  edit card = @current_card("minutes") else return
+  if card.minutes is not none and not card.is_damaged {
+    return @report("the card on line {card.heading.line} already has its minutes")
+  }
+
+  card.minutes = digits.to_u64().map(n => u32.of(n)) else none
+  if card.minutes is none {
+    is_number = not digits.is_empty() and digits.bytes.all(b => b.is_digit())
+    @report_unreadable(
+      if is_number {
+        "that's too many minutes"
+      } else {
+        "minutes have to be a whole number, like 10"
+      }
+    )
+  }
+}
+
+fn Parser.close_card(edit self) {
+  card = @card.take() else return
+  minutes = card.minutes else {
+    if not card.is_damaged {
+      @report_at(card.heading.line, "this card has no \"minutes:\" line")
+    }
+
+    return
+  }
+
+  @add_step(:card(Card {
+    heading: card.heading,
+    minutes,
+    needs: card.needs.keys(),
+    teaches: card.teaches.keys(),
+    notes: card.notes,
+  }))
+}
+
+fn Parser.open_choice(edit self, title: Str) {
+  @start_step()
+  if @choices.size == max_nesting {
+    @report("choices can't be nested more than {max_nesting.with_commas()} deep")
+  }
+
+  @choices.push(OpenChoice { heading: @heading("choice", title) })
+}
+
+fn Parser.open_option(edit self, title: Str) {
+  @close_card()
+  heading = @heading("option", title)
+  edit choice = @choices.last() else return @report("\"option:\" has to be inside a choice")
+  choice.options.push(Option { heading, steps: [] })
+}
+
+fn Parser.close_choice(edit self, value: Str) {
+  @close_card()
+  if not value.is_empty() { @report("\"end\" has to be alone on its line") }
+  OpenChoice { heading, options } = @choices.pop() else return @report("there's no choice to end")
+  if options.size < 2 {
+    return @report_at(heading.line, "a choice needs at least two options, though one may be empty")
+  }
+
+  // A choice that's too deep has been reported, and isn't kept.
+  if @choices.size < max_nesting { @add_step(:choice(Choice { heading, options })) }
+}

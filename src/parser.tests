@@ -1,0 +1,164 @@
+fn mistakes(file: Str) -> List<Text> {
+  _ = parse(file) catch e { return e.all.map(each => "{each.line}: {each.message}") }
+  []
+}
+
+fn card(title: Str, line: Int, minutes: u32) -> Step {
+  :card(Card { heading: Heading { title, line }, minutes })
+}
+
+test "a lesson has a title, prior knowledge and cards, whose lists add up" {
+  file = """
+    lesson: Density
+    prior: mass
+    prior: volume, mass
+
+    card: Ratios
+      needs: mass
+      teaches: density, units
+      minutes: 10
+      needs: volume
+      note: Use the big scale.
+    """
+  ratios = Card {
+    heading: Heading { title: "Ratios", line: 5 },
+    minutes: 10,
+    needs: ["mass", "volume"],
+    teaches: ["density", "units"],
+    notes: ["Use the big scale."],
+  }
+
+  expect parse(file)
+    == Lesson { title: "Density", prior: ["mass", "volume"], steps: [:card(ratios)] }
+}
+
+test "choices nest, an option may be empty, and the lesson goes on after the end" {
+  file = """
+    choice: Outer
+      option: A
+        choice: Inner
+          option: B
+            card: One
+              minutes: 1
+          option: C
+        end
+        card: Two
+          minutes: 2
+      option: D
+    end
+    card: Three
+      minutes: 0
+    """
+  inner = Choice {
+    heading: Heading { title: "Inner", line: 3 },
+    options: [
+      Option { heading: Heading { title: "B", line: 4 }, steps: [card("One", 5, 1)] },
+      Option { heading: Heading { title: "C", line: 7 }, steps: [] },
+    ],
+  }
+
+  outer = Choice {
+    heading: Heading { title: "Outer", line: 1 },
+    options: [
+      Option {
+        heading: Heading { title: "A", line: 2 },
+        steps: [:choice(inner), card("Two", 9, 2)],
+      },
+      Option { heading: Heading { title: "D", line: 11 }, steps: [] },
+    ],
+  }
+
+  expect parse(file).steps == [:choice(outer), card("Three", 13, 0)]
+}
+
+test "a file from Windows is read" {
+  expect parse("\u{feff}card: A\r\nminutes: 5\r\n").steps == [card("A", 1, 5)]
+}
+
+test "mistakes in a card" {
+  expect mistakes("card: A") == [`1: this card has no "minutes:" line`]
+  expect mistakes("card:\nminutes: 1") == [`1: "card:" needs a title after it`]
+  expect mistakes("card: A\nminutes: 1\nminutes: 2")
+    == ["3: the card on line 1 already has its minutes"]
+  expect mistakes("card: A\nminutes: {each("", "-1", "+1", "2.5", "5 min")}")
+    == ["2: minutes have to be a whole number, like 10"]
+  expect mistakes("card: A\nminutes: {each("4294967296", "99999999999999999999999")}")
+    == ["2: that's too many minutes"]
+}
+
+test "mistakes in a choice" {
+  expect mistakes("choice: A\noption: B\noption: C") == [`1: this choice has no "end"`]
+  expect mistakes("choice: A\noption: B\nend")
+    == ["1: a choice needs at least two options, though one may be empty"]
+  expect mistakes("choice: A\ncard: B\nminutes: 1\noption: C\noption: D\nend")
+    == [`2: expected "option:" first, in the choice on line 1`]
+  expect mistakes("choice: A\noption: B\noption: C\nend: A")
+    == [`4: "end" has to be alone on its line`]
+  expect mistakes("option: A\nend")
+    == [`1: "option:" has to be inside a choice`, "2: there's no choice to end"]
+}
+
+test "mistakes in the lesson as a whole" {
+  expect mistakes(each("", "lesson: A\n# soon")) == ["1: the lesson has no cards"]
+  expect mistakes("lesson: A\nlesson: B") == ["2: the lesson already has a title"]
+  late = each("prior", "lesson")
+  expect mistakes("card: A\nminutes: 1\n{late}: B")
+    == ["3: \"{late}:\" has to come before the first card or choice"]
+}
+
+test "a card's line after an option or an end doesn't go to the card before it" {
+  keyword = each("minutes", "needs", "teaches", "note")
+  start = "choice: A\noption: B\ncard: C\nminutes: 1\noption: D\n"
+  message = "\"{keyword}:\" has to be under a \"card:\" line"
+  expect mistakes("{start}{keyword}: 1\nend") == ["6: {message}"]
+  expect mistakes("{start}card: E\nminutes: 1\nend\n{keyword}: 1") == ["9: {message}"]
+}
+
+test "each mistake is reported once, in order" {
+  file = "choice: A\noption: B\ncard: C\nminuts: 1\ncard: D\nminutes: 1\ncard E\nminutes: 2"
+  expect mistakes(file).map(each => each.cut(':').0.to_int()) == [1, 4, 7]
+}
+
+fn nested(depth: Int) -> Text {
+  "choice: A\noption: B\noption: C\n".repeat(depth) + "end\n".repeat(depth)
+}
+
+test "nesting has a limit" {
+  expect mistakes(nested(1000)) == []
+  expect mistakes(nested(each(1001, 3000)))
+    == ["3001: choices can't be nested more than 1,000 deep"]
+}
+
+fn written_headings(steps: [Step]) -> List<Int> {
+  steps.flat_map(step => match step {
+    :card(card) => [card.heading.line]
+    :choice(choice) => [choice.heading.line]
+      + choice.options.flat_map(option => [option.heading.line] + written_headings(option.steps))
+  })
+}
+
+table Piece | text: Str {
+  card      | "card: A\nminutes: 1"
+  bare_card | "card: A"
+  choice    | "choice: B\noption: C"
+  bare      | "choice: B"
+  option    | "option: D"
+  last      | "option: D\nend"
+  end       | "end"
+  junk      | "?"
+}
+
+test "whatever the order of the lines, nothing is dropped without a mistake" (pieces: List<Piece>) {
+  file = pieces.map(piece => piece.text).join("\n")
+  lesson = parse(file) catch e {
+    expect not e.all.is_empty()
+    return
+  }
+
+  var expected = List<Int>()
+  for index, line in file.lines() {
+    if line != "end" and line != "minutes: 1" { expected.push(index + 1) }
+  }
+
+  expect written_headings(lesson.steps) == expected
+}
