@@ -22,3 +22,6 @@ pub data Choice { heading: Heading, options: List<Option> } where options.size >
 pub type Step = card(Card) | choice(Choice)
 
 pub data Lesson { title: Text? = none, prior: List<Concept> = [], steps: List<Step> }
+
+// A teacher's decision at a choice. `index` is the option's position in it.
+pub data Pick { choice: Heading, option: Heading, index: Size }

@@ -1,0 +1,90 @@
+import ./model
+import ./parser
+
+fn gaps_in(lesson: Lesson) -> List<Gap> {
+  match check(lesson) {
+    :sound(_) => []
+    :unsound(gaps) => gaps
+  }
+}
+
+// Describes each gap as "card needs concept after [picks]".
+fn described(file: Str) -> List<Text> {
+  gaps_in(parser.parse(file)).map(gap => {
+    picks = gap.picks.map(pick => pick.option.title).join(" ")
+    "{gap.need.card.title} needs {gap.need.concept} after [{picks}]"
+  })
+}
+
+fn teaching(concepts: Str) -> Text { "card: Teach\nminutes: 1\nteaches: {concepts}\n" }
+fn needing(concepts: Str) -> Text { "card: Use\nminutes: 1\nneeds: {concepts}\n" }
+
+fn either(first: Str, first_steps: Str, second: Str, second_steps: Str) -> Text {
+  "choice: Choice\noption: {first}\n{first_steps}option: {second}\n{second_steps}end\n"
+}
+
+test "a need is met by prior knowledge or by an earlier card" {
+  expect described("prior: a\n" + teaching("b") + needing("a, b")) == []
+}
+
+test "a need isn't met by a later card, by its own card or by a similar name" {
+  expect described(needing("a") + teaching("a")) == ["Use needs a after []"]
+  expect described(needing("a") + "teaches: a") == ["Use needs a after []"]
+  expect described(teaching("CO") + needing("Co")) == ["Use needs Co after []"]
+}
+
+test "after a choice, only what every option teaches is known" {
+  choice = either("Lab", teaching("a, b"), "Demo", teaching("a, c"))
+  expect described(choice + needing("a, b, c"))
+    == ["Use needs b after [Demo]", "Use needs c after [Lab]"]
+}
+
+test "an option knows what came before it, but not what another option teaches" {
+  choice = either("Lab", teaching("b") + needing("a, b"), "Demo", needing("a, b"))
+  expect described(teaching("a") + choice) == ["Use needs b after [Demo]"]
+}
+
+test "a gap's picks go into inner choices, and stop at its card" {
+  inner = either("Inner1", teaching("a"), "Inner2", "")
+  outer = either("Outer1", teaching("a"), "Outer2", inner)
+  last = either("Last1", "", "Last2", needing("a") + inner)
+  expect described(outer + last + outer) == ["Use needs a after [Outer2 Inner2 Last2]"]
+}
+
+test "one bad path is found among 2^80" {
+  choice = either("Yes", teaching("a"), "No", "")
+  expect described(choice.repeat(80) + needing("a")) == ["Use needs a after [{"No ".repeat(79)}No]"]
+}
+
+// Teaches the lesson in every possible way, and notes each time that the students are lost.
+fn gaps_by_trying(lesson: Lesson) -> List<Gap> {
+  var gaps = List<Gap>()
+  for walk in model.all_walks(lesson.steps) {
+    var known = copy lesson.prior
+    for visit in walk.visits {
+      for concept in visit.card.needs {
+        if known.has(concept) { continue }
+        gaps.push(Gap { need: Need { card: visit.card.heading, concept }, picks: visit.picks })
+      }
+
+      known.extend(visit.card.teaches)
+    }
+  }
+
+  gaps
+}
+
+test "the gaps are those that trying every path finds, once each and in the file's order" {
+  var sound_count = 0
+  for seed in 0..400 {
+    lesson = model.random_lesson(seed)
+    found = gaps_in(lesson)
+    expected = gaps_by_trying(lesson)
+    expect found.all(gap => expected.has(gap))
+    expect expected.all(gap => found.count(each => each.need == gap.need) == 1)
+    expect found.map(gap => gap.need.card.line).is_sorted()
+    if found.is_empty() { sound_count += 1 }
+  }
+
+  expect 100 <= sound_count <= 300  // Both verdicts were tried.
+}
