@@ -1,0 +1,28 @@
+import ./model
+import ./parser
+
+fn time_of(file: Str) -> RunningTime { of_steps(parser.parse(file).steps) }
+
+fn card(minutes: Int) -> Text { "card: A\nminutes: {minutes}\n" }
+
+fn either(first: Str, second: Str) -> Text {
+  "choice: A\noption: B\n{first}option: C\n{second}end\n"
+}
+
+test "one option can hold both the quickest path and the slowest" {
+  file = card(5) + either(card(10), card(1) + either("", card(30)))
+  expect time_of(file) == RunningTime { shortest: 6, longest: 36 }
+}
+
+test "the longest cards add up exactly" {
+  expect time_of(card(4_294_967_295).repeat(3)).longest == 12_884_901_885
+}
+
+test "the times are those that trying every path finds" {
+  for seed in 0..400 {
+    steps = model.random_lesson(seed).steps
+    totals = model.all_walks(steps).map(walk => walk.visits.sum(visit => Int(visit.card.minutes)))
+    time = of_steps(steps)
+    expect totals.min() == time.shortest and totals.max() == time.longest
+  }
+}
