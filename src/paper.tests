@@ -1,0 +1,23 @@
+test "text wraps at its spaces, under its label" {
+  expect labeled("To: ", "one two three four", 11) == ["To: one two", "    three", "    four"]
+}
+
+test "a long word is broken, and wide characters count double" {
+  expect wrap("a bcdefgh i", 4) == ["a", "bcde", "fgh", "i"]
+  expect wrap("密度と浮力", 5) == ["密度", "と浮", "力"]
+}
+
+test "wrapping loses nothing, and no row is too wide" (word_sizes: List<u8>, room: u8) {
+  width = 2 + Int(room) % 20
+  text =
+    word_sizes.map(size => (if size % 2 == 0 { "é" } else { "密" }).repeat(size % 30)).join(" ")
+  rows = wrap(text, width)
+  expect rows.all(row => display_width(row) <= width)
+  expect rows.join("").replace(" ", "") == text.replace(" ", "")
+}
+
+test "a figure ends at the right edge" {
+  expect with_figure(["Lab"], "5 min", 16) == ["Lab ...... 5 min"]
+  expect with_figure(["Lab one"], "5 min", 16) == ["Lab one .. 5 min"]
+  expect with_figure(["Lab four"], "5 min", 16) == ["Lab four", "    ...... 5 min"]
+}
