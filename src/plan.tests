@@ -1,0 +1,83 @@
+import unicode
+import ./parser
+
+fn plan_for(file: Str) -> Text {
+  :sound(sound) = gaps.check(parser.parse(file)) else panic("the test's lesson has a gap")
+  render(sound)
+}
+
+test "a plan shows the running times, the cards and the choices" {
+  file = """
+    lesson: Density
+    prior: mass, volume
+    card: Ratios
+      minutes: 10
+      needs: mass, volume
+      teaches: density
+      note: Use the big scale.
+    choice: Explore
+      option: Lab
+        choice: Tidy up?
+          option: Yes
+            card: Wipe the benches
+              minutes: 5
+          option: No
+        end
+      option: Watch a demonstration at the front of the room instead of a lab
+        card: Soda cans
+          minutes: 8
+    end
+    """
+  expect plan_for(file) == """
+    Density
+    ========================================================================
+    Shortest running time: 10 min
+    Longest running time:  18 min
+    Prior knowledge:       mass, volume
+
+    [ ] Ratios ...................................................... 10 min
+        Needs:   mass, volume
+        Teaches: density
+        Note:    Use the big scale.
+
+    CHOICE 1: Explore (pick one) ................................... 0-8 min
+    |
+    +-( ) Option 1A: Lab ........................................... 0-5 min
+    |
+    |   CHOICE 2: Tidy up? (pick one) .............................. 0-5 min
+    |   |
+    |   +-( ) Option 2A: Yes ......................................... 5 min
+    |   |
+    |   |   [ ] Wipe the benches ..................................... 5 min
+    |   |
+    |   +-( ) Option 2B: No .......................................... 0 min
+    |   |
+    |   END OF CHOICE 2
+    |
+    +-( ) Option 1B: Watch a demonstration at the front of the room instead
+    |                of a lab ........................................ 8 min
+    |
+    |   [ ] Soda cans ................................................ 8 min
+    |
+    END OF CHOICE 1
+
+    """
+}
+
+test "options are lettered like a spreadsheet's columns" {
+  expect [0, 25, 26, 27, 701, 702].map(n => letters(n)) == ["A", "Z", "AA", "AB", "ZZ", "AAA"]
+}
+
+test "deep choices and long text stay on the page, and in order" {
+  long = "word ".repeat(30) + "密".repeat(50)
+  var file = "lesson: {long}\nprior: {long}\n"
+  for level in 0..30 {
+    file.add("choice: <{3 * level}> {long}\noption: <{3 * level + 1}> {long}\n")
+    file.add("card: <{3 * level + 2}> {long}\nminutes: 4294967295\nneeds: {long}\nnote: {long}\n")
+  }
+
+  for level in 0..30 { file.add("option: <{90 + level}>\nend\n") }
+  plan = plan_for(file)
+  expect plan.lines().all(row => unicode.display_width(row) <= 72)
+  expect plan.split('<').filter_map(part => part.cut('>').0.to_int()) == List.filled_by(120, n => n)
+}
