@@ -1,0 +1,69 @@
+#!/bin/sh
+# Runs large lessons through the built program, $PROGRAM. Listing their paths would never finish.
+set -eu
+
+# Checks the file `lesson`, saves what's printed in `out` and `err`, and tests the exit code.
+expect_exit() {
+  code=0
+  timeout 30 "$PROGRAM" lesson > out 2> err || code=$?
+  [ "$code" = "$1" ] || { echo "expected exit code $1, but got $code: $(head err)"; exit 1; }
+}
+
+expect_count() {
+  count=$(grep -c -- "$3" "$1" || true)
+  [ "$count" = "$2" ] || { echo "expected '$3' $2 times in $1, but got $count"; exit 1; }
+}
+
+# Writes choices one after another. Both options build on the last, but only labs teach "lab N".
+in_a_row() {
+  awk -v count="$1" 'BEGIN {
+    print "prior: idea 0"
+    for (n = 1; n <= count; n++) {
+      print "choice: Round " n "\noption: Lab\ncard: Lab " n "\nminutes: 3"
+      print "needs: idea " n - 1 "\nteaches: idea " n ", lab " n
+      print "option: Demo\ncard: Demo " n "\nminutes: 2\nneeds: idea " n - 1 "\nteaches: idea " n
+      print "end"
+    }
+  }'
+}
+
+# Writes choices inside one another. Only the innermost option leaves "idea" untaught.
+nested() {
+  awk -v depth="$1" 'BEGIN {
+    for (n = 1; n <= depth; n++) {
+      print "choice: Level " n "\noption: Stop\ncard: Teach\nminutes: 1\nteaches: idea\noption: Deeper"
+    }
+    for (n = 1; n <= depth; n++) print "end"
+  }'
+}
+
+quiz() { printf 'card: Quiz\nminutes: 0\nneeds: %s\n' "$1"; }
+
+in_a_row 20000 > lesson
+expect_exit 0
+expect_count out 1 '^Shortest running time: 40000 min$'
+expect_count out 1 '^Longest running time:  60000 min$'
+expect_count out 20000 '^END OF CHOICE'
+
+quiz 'idea 20000, lab 777' >> lesson
+expect_exit 1
+expect_count out 0 ''
+expect_count err 19999 'pick "Lab"'
+expect_count err 1 '"Round 777" .* pick "Demo"'
+
+{ in_a_row 200; for n in $(seq 200); do quiz "lab $n"; done; } > lesson
+expect_exit 1
+expect_count err 200 'pick "Demo"'
+expect_count err 1 'has 200 gaps'
+
+nested 1000 > lesson
+expect_exit 0
+expect_count out 1000 'END OF CHOICE'
+
+quiz idea >> lesson
+expect_exit 1
+expect_count err 1000 'pick "Deeper"'
+
+nested 100000 > lesson
+expect_exit 2
+expect_count err 1 'nested more than 1,000 deep'
