@@ -1,8 +1,9 @@
 // Fits text onto paper.
 import unicode { display_width }
 
-// At 10 characters to the inch, this leaves margins on both A4 and Letter.
+// At 10 characters and 6 lines to the inch, these leave margins on both A4 and Letter.
 pub const page_width = 72
+const page_height = 58
 
 // Breaks text into rows at its spaces, or inside a word that's wider than a row.
 fn wrap(text: Str, width: Int) -> List<Text> {
@@ -51,4 +52,38 @@ pub fn with_figure(take rows: List<Text>, figure: Str, width: Int) -> List<Text>
   edit last = rows[rows.size - 1]
   last = unicode.pad_end("{last} ", width - ending.size, '.') + ending
   rows
+}
+
+// Rows that belong on one page.
+pub type Block = List<Text>
+
+// Starts a new page for a block that doesn't fit. Only one that's taller than a page is split.
+fn paginate(blocks: [Block], height: Int) -> List<List<Text>> {
+  var pages = List<List<Text>>(), page = List<Text>()
+  for block in blocks {
+    if block.size <= height < page.size + block.size { pages.push(replace(edit page, [])) }
+    for row in block {
+      if page.size == height { pages.push(replace(edit page, [])) }
+      page.push(row)
+    }
+  }
+
+  pages.push(page)
+  pages
+}
+
+// Each page after the first starts with a form feed and a line that has the title and its number.
+pub fn print_pages(title: Str, blocks: [Block]) -> Text {
+  pages = paginate(blocks, page_height - 1)
+  var text = ""
+  for index, page in pages {
+    if index > 0 {
+      number = "  Page {index + 1} of {pages.size}"
+      text.add("\u{c}{unicode.fit(title, page_width - number.size, "...")}{number}\n")
+    }
+
+    for row in page { text.add("{row}\n") }
+  }
+
+  text
 }

@@ -21,3 +21,16 @@ test "a figure ends at the right edge" {
   expect with_figure(["Lab one"], "5 min", 16) == ["Lab one .. 5 min"]
   expect with_figure(["Lab four"], "5 min", 16) == ["Lab four", "    ...... 5 min"]
 }
+
+test "a block moves to the next page whole, unless no page could hold it" {
+  expect paginate([["a", "b"], ["c"]], 3) == [["a", "b", "c"]]
+  expect paginate([["a", "b"], ["c", "d"]], 3) == [["a", "b"], ["c", "d"]]
+  expect paginate([["a"], ["b", "c", "d", "e"]], 3) == [["a", "b", "c"], ["d", "e"]]
+}
+
+test "pages hold every row in order, and none is too tall" (blocks: List<Block>, room: u8) {
+  height = 1 + Int(room) % 6
+  pages = paginate(blocks, height)
+  expect pages.all(page => page.size <= height)
+  expect pages.flat_map(page => page) == blocks.flat_map(block => block)
+}

@@ -1,7 +1,7 @@
 // Lays a lesson out as a plan, with a box to tick for each card and each option.
 import ./gaps { SoundLesson }
 import ./lesson { Card, Choice, Lesson, Option, Step }
-import ./paper { labeled, page_width, with_figure }
+import ./paper { Block, labeled, page_width, with_figure }
 import ./timing { RunningTime }
 
 // Deeper choices aren't indented any further, so that there's still room for their text. Their
@@ -12,9 +12,9 @@ const max_indents = 8
 pub fn render(sound: SoundLesson) -> Text {
   lesson = sound.lesson
   title = lesson.title else "Lesson plan"
-  var layout = Layout { rows: overview(title, lesson) }
+  var layout = Layout { blocks: [overview(title, lesson)] }
   layout.add_steps(lesson.steps, depth: 0)
-  layout.rows.join("\n") + "\n"
+  paper.print_pages(title, layout.blocks)
 }
 
 fn overview(title: Str, lesson: Lesson) -> List<Text> {
@@ -73,15 +73,28 @@ fn option_rows(name: Str, option: Option, width: Int) -> List<Text> {
   rows
 }
 
-type Layout { rows: List<Text>, choice_count: Int = 0 }
+type Layout {
+  blocks: List<Block>,
+  choice_count: Int = 0,
+  // The last rows are a heading, which mustn't be left alone at the foot of a page.
+  keeps_with_next: Bool = false,
+}
+
+fn Layout.start_block(edit self, spacer: Str, depth: Size) {
+  if not @keeps_with_next { @blocks.push([]) }
+  @keeps_with_next = false
+  @add([spacer], depth)
+}
 
 fn Layout.add(edit self, rows: [Text], depth: Size) {
-  for row in rows { @rows.push((margin(depth) + row).trim_end()) }
+  for row in rows {
+    @blocks[@blocks.size - 1].push((margin(depth) + row).trim_end())
+  }
 }
 
 fn Layout.add_steps(edit self, steps: [Step], depth: Size) {
   for step in steps {
-    @add([""], depth)
+    @start_block("", depth)
     match step {
       :card(card) => @add(card_rows(card, width_at(depth)), depth)
       :choice(choice) => @add_choice(choice, depth)
@@ -94,9 +107,11 @@ fn Layout.add_choice(edit self, choice: Choice, depth: Size) {
   number = @choice_count
   title = "{choice.heading.title} (pick one)"
   @add(timed("CHOICE {number}: ", title, timing.of_choice(choice), width_at(depth)), depth)
+  @keeps_with_next = true
   for index, option in choice.options {
-    @add(["|"], depth)
+    @start_block("|", depth)
     @add(option_rows("{number}{letters(index)}", option, width_at(depth)), depth)
+    @keeps_with_next = not option.steps.is_empty()
     @add_steps(option.steps, depth + 1)
   }
 

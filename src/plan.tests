@@ -81,3 +81,19 @@ test "deep choices and long text stay on the page, and in order" {
   expect plan.lines().all(row => unicode.display_width(row) <= 72)
   expect plan.split('<').filter_map(part => part.cut('>').0.to_int()) == List.filled_by(120, n => n)
 }
+
+test "later pages are numbered, and no break parts a card's rows or a heading from its card" {
+  // Each extra note moves the page breaks by a row.
+  start = "lesson: Long\ncard: Start\nminutes: 1\n" + "note: .\n".repeat(each(0..12))
+  choice = "choice: A\noption: B\ncard: C\nminutes: 1\nteaches: d\noption: E\nend\n"
+  pages = plan_for(start + choice.repeat(12)).split('\u{c}').list()
+  expect pages.size == 3
+  for index, page in pages {
+    rows = page.lines()
+    expect rows.size <= 58
+    expect rows[rows.size - 1].contains("Teaches: d") or rows[rows.size - 1].starts_with("END OF")
+    if index > 0 {
+      expect rows[0] == "Long".pad_end(61) + "Page {index + 1} of 3"
+    }
+  }
+}
