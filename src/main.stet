@@ -1,19 +1,23 @@
-// lessonplan FILE
+// lessonplan FILE [--prior CONCEPTS]...
 //
 // Prints a lesson's plan on standard output, or else the reasons why not on standard error.
 import cli
 import io
+import system
 import ./gaps { Gap, SoundLesson }
+import ./lesson { Concept }
 import ./parser { Mistake }
 import ./plan
 import ./report
+import ./syntax
 
 // Prints a lesson's plan, if every path through it teaches each concept before it's needed.
 data Options {
   file: cli.FileOrDash,  // the lesson, or - for standard input
+  prior: List<Text>,     // what this class also knows, with commas between concepts
 }
 
-Options is cli.Cli { file as "FILE" }
+Options is cli.Cli { file as "FILE", prior as "--prior CONCEPTS" }
 
 const exit_gaps: u8 = 1
 const exit_bad_input: u8 = 2
@@ -21,16 +25,27 @@ const exit_output_lost: u8 = 3
 
 fn main() -> u8 {
   options = cli.read<Options>("lessonplan") catch e { return cli.report(e) }
+  prior = read_prior(options.prior) catch e {
+    return cli.report(cli.invalid("lessonplan", "--prior: {system.unquoted_line(e.message())}"))
+  }
+
   file = io.reader_or_stdin(options.file.path()).read_all() catch e {
     return io.report(exit_bad_input, "lessonplan: {e}")
   }
 
   file_name = options.file.text()
-  lesson = parser.parse(file) catch e { return report_mistakes(file_name, e.all) }
+  lesson = parser.parse(file, prior) catch e { return report_mistakes(file_name, e.all) }
   match gaps.check(lesson) {
     :sound(sound) => print_plan(sound)
     :unsound(found) => report_gaps(file_name, found)
   }
+}
+
+// Reads each argument as if it were the value of a `prior:` line.
+fn read_prior(arguments: [Text]) -> List<Concept> {
+  var concepts = Set<Concept>()
+  for argument in arguments { syntax.add_concepts(edit concepts, syntax.tidy(argument)) }
+  concepts.keys()
 }
 
 fn print_plan(sound: SoundLesson) -> u8 {

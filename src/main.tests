@@ -107,3 +107,15 @@ test "a damaged file gets a plan or a reason, never both" (position: u16, new_by
     expect (outcome.exit_code == 0) == not outcome.stdout.is_empty()
   })
 }
+
+test "--prior adds to the file's prior knowledge, and the plan lists it" with scenarios {
+  with_lesson("prior: a\ncard: A\nminutes: 1\nneeds: a, b, c d, e", () => {
+    expect run_command("in --prior b").exit_code == 1
+    expect run_command("in --prior 'b,c  d' --prior e,a").stdout
+      .contains("Prior knowledge:       b, c d, e, a\n")
+
+    refused = run_command("in --prior '\u{7}'")
+    expect refused.exit_code == 2
+    expect refused.stderr.contains("--prior: remove the control character U+0007")
+  })
+}

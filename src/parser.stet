@@ -27,7 +27,7 @@ type OpenChoice { heading: Heading, options: List<Option> = [] }
 type Parser {
   line: Int = 0,
   title: Text? = none,
-  prior: Set<Concept> = Set(),
+  prior: Set<Concept>,
   steps: List<Step> = [],
   has_steps: Bool = false,
   choices: List<OpenChoice> = [],  // The innermost is last.
@@ -35,8 +35,9 @@ type Parser {
   mistakes: List<Mistake> = [],
 }
 
-pub fn parse(file: [u8]) -> Lesson fails Mistakes {
-  var parser = Parser {}
+// The lesson's prior knowledge is `prior`, along with what the file declares.
+pub fn parse(file: [u8], prior: [Concept] = []) -> Lesson fails Mistakes {
+  var parser = Parser { prior: Set.of(prior) }
   for line in (file.strip_prefix("\u{feff}") else file).split('\n') {
     parser.read_line(line.strip_suffix("\r") else line)
   }

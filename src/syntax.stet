@@ -20,7 +20,7 @@ pub fn LineError.message(self) -> Text {
 }
 
 // Makes text that looks the same compare equal: one space between words, and accents composed.
-fn tidy(bytes: [u8]) -> Text {
+pub fn tidy(bytes: [u8]) -> Text {
   text = bytes.utf8() else fail LineError.not_utf8
   for c in text.chars {
     if c != '\t' and c.is_unsafe_to_print() { fail LineError.control_character(c) }
