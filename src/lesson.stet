@@ -23,5 +23,13 @@ pub type Step = card(Card) | choice(Choice)
 
 pub data Lesson { title: Text? = none, prior: List<Concept> = [], steps: List<Step> }
 
+// Lists the cards of every option, in the order of the file.
+pub fn all_cards(steps: [Step]) -> List<Card> {
+  steps.flat_map(step => match step {
+    :card(card) => [card]
+    :choice(choice) => choice.options.flat_map(option => all_cards(option.steps))
+  })
+}
+
 // A teacher's decision at a choice. `index` is the option's position in it.
 pub data Pick { choice: Heading, option: Heading, index: Size }

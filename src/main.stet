@@ -37,7 +37,7 @@ fn main() -> u8 {
   lesson = parser.parse(file, prior) catch e { return report_mistakes(file_name, e.all) }
   match gaps.check(lesson) {
     :sound(sound) => print_plan(sound)
-    :unsound(found) => report_gaps(file_name, found)
+    :unsound(found) => report_gaps(file_name, found, report.Sources.of(lesson))
   }
 }
 
@@ -62,8 +62,8 @@ fn report_mistakes(file_name: Str, mistakes: [Mistake]) -> u8 {
   exit_bad_input
 }
 
-fn report_gaps(file_name: Str, found: [Gap]) -> u8 {
-  for gap in found { io.print_error(report.gap(file_name, gap) + "\n") }
+fn report_gaps(file_name: Str, found: [Gap], sources: report.Sources) -> u8 {
+  for gap in found { io.print_error(report.gap(file_name, gap, sources) + "\n") }
   io.print_error(report.conclusion(found.size, "gap"))
   exit_gaps
 }

@@ -23,6 +23,7 @@ test "a rejection names the card, its line, the concept and the choices" with sc
       in:33: card "Boats" needs "displacement" before it's taught
         These choices expose the gap:
           1. At "How to explore density" (line 9), pick "Demonstration" (line 22).
+        It's taught only by "Measure the blocks" (line 11).
 
       No plan was printed: the lesson has 1 gap.
 
@@ -52,16 +53,25 @@ test "every gap is reported, even one that no choice leads to" with scenarios {
     stderr = """
       in:1: card "A" needs "x" before it's taught
         No choice comes before this card, so every path has this gap.
+        No card teaches it. If students already know it, list it under "prior:".
 
       in:9: card "B" needs "y" before it's taught
         These choices expose the gap:
           1. At "Outer" (line 4), pick "Go on" (line 6).
           2. At "Inner" (line 7), pick "Deep" (line 8).
+        No card teaches it. If students already know it, list it under "prior:".
 
       No plan was printed: the lesson has 2 gaps.
 
       """
     expect run_command("in") == CommandResult { exit_code: 1, stderr }
+  })
+}
+
+test "a concept that differs only in its capitals is suggested" with scenarios {
+  with_lesson(example + "card: Quiz\nminutes: 5\nneeds: Density, MASS", () => {
+    stderr = run_command("in").stderr
+    expect stderr.contains(`Did you mean "density"?`) and stderr.contains(`Did you mean "mass"?`)
   })
 }
 

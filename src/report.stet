@@ -1,13 +1,14 @@
 // Words the reasons why a plan wasn't printed. Each starts with FILE:LINE, which editors can open.
+import unicode
 import ./gaps { Gap }
-import ./lesson { Heading }
+import ./lesson { Concept, Heading, Lesson, all_cards }
 import ./parser { Mistake }
 
 pub fn mistake(file_name: Str, found: Mistake) -> Text {
   "{file_name}:{found.line}: {found.message}"
 }
 
-pub fn gap(file_name: Str, found: Gap) -> Text {
+pub fn gap(file_name: Str, found: Gap, sources: Sources) -> Text {
   card = found.need.card
   var rows: List<Text> = [
     "{file_name}:{card.line}: card \"{card.title}\" needs \"{found.need.concept}\" before it's taught",
@@ -22,7 +23,36 @@ pub fn gap(file_name: Str, found: Gap) -> Text {
     rows.push("    {index + 1}. At {cite(pick.choice)}, pick {cite(pick.option)}.")
   }
 
+  rows.push("  {sources.hint(found.need.concept)}")
   rows.join("\n")
+}
+
+// Where a lesson's concepts come from, for suggesting how to close a gap.
+pub type Sources {
+  cards: Map<Concept, List<Heading>>,  // The cards that teach each concept.
+  spellings: Map<Text, Concept>,       // What's taught or already known, by its name in lower case.
+}
+
+pub fn Sources.of(lesson: Lesson) -> Sources {
+  var cards = Map<Concept, List<Heading>>()
+  for card in all_cards(lesson.steps) {
+    for concept in card.teaches { cards.get_or_insert(concept, []).push(card.heading) }
+  }
+
+  spellings = Map.of(cards.keys() + lesson.prior, concept => (unicode.name_key(concept), concept))
+  Sources { cards, spellings }
+}
+
+fn Sources.hint(self, concept: Concept) -> Text {
+  if @cards.get(concept) is some(headings) {
+    return "It's taught only by {headings.map(cite).join(", ")}."
+  }
+
+  if @spellings.get(unicode.name_key(concept)) is some(similar) {
+    return "No card teaches it. Did you mean \"{similar}\"? Capitals matter."
+  }
+
+  "No card teaches it. If students already know it, list it under \"prior:\"."
 }
 
 fn cite(heading: Heading) -> Text { "\"{heading.title}\" (line {heading.line})" }
