@@ -94,3 +94,12 @@ pub proof fn starts_with_path(first: [Step], rest: [Step], picks: [Pick]) {
     }
   }
 }
+
+// After its pick, a path through a choice is a path through the option.
+pub proof fn picked(choice: Choice, picks: [Pick]) {
+  require picks.size > 0, is_offered(choice, picks[0])
+
+  spec inner = choice.options[picks[0].index].steps
+  claim is_path([:choice(choice)], picks) == is_path(inner, picks[1..])
+  claim cards_on([:choice(choice)], picks) == cards_on(inner, picks[1..])
+}

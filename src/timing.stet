@@ -1,13 +1,48 @@
 // Works out how long a lesson, or a part of one, can take.
-import ./lesson { Choice, Step }
+import ./lesson { Card, Choice, Pick, Step }
+import ./paths { Route, cards_on, is_offered, is_path }
+
+part proofs/timing
 
 // The minutes that the quickest and the slowest paths take.
 pub data RunningTime { shortest: Int, longest: Int }
 
+spec fn minutes_on(steps: [Step], picks: [Pick]) -> Int {
+  cards_on(steps, picks).sum(card => Int(card.minutes))
+}
+
+spec fn some_path_takes(steps: [Step], minutes: Int) -> Bool {
+  any route: Route {
+    is_path(steps, route.picks) and minutes_on(steps, route.picks) == minutes
+  }
+}
+
+spec fn all_paths_take(steps: [Step], least: Int, most: Int) -> Bool {
+  every route: Route {
+    if is_path(steps, route.picks) { least <= minutes_on(steps, route.picks) <= most }
+  }
+}
+
+// No path is quicker than the shortest time or slower than the longest, and some path takes each.
+spec fn is_exact(time: RunningTime, steps: [Step]) -> Bool {
+  all_paths_take(steps, time.shortest, time.longest)
+    and some_path_takes(steps, time.shortest)
+    and some_path_takes(steps, time.longest)
+}
+
 pub fn of_steps(steps: [Step]) -> RunningTime {
+  claim is_exact(result, steps)
+
+  proof no_steps()
   var shortest = 0, longest = 0
-  for step in steps {
+  for at, step in steps {
+    invariant is_exact(RunningTime { shortest, longest }, steps[..at])
+
     time = of_step(step)
+    proof bounds_add(steps[..at], shortest, longest, [step], time.shortest, time.longest)
+    proof times_add(steps[..at], shortest, [step], time.shortest)
+    proof times_add(steps[..at], longest, [step], time.longest)
+    prove steps[..at] + [step] == steps[..at + 1]
     shortest += time.shortest
     longest += time.longest
   }
@@ -15,7 +50,10 @@ pub fn of_steps(steps: [Step]) -> RunningTime {
   RunningTime { shortest, longest }
 }
 
-pub fn of_step(step: Step) -> RunningTime {
+fn of_step(step: Step) -> RunningTime {
+  claim is_exact(result, [step])
+
+  proof if step is :card(card) { one_card(card) }
   match step {
     :card(card) => RunningTime { shortest: card.minutes, longest: card.minutes }
     :choice(choice) => of_choice(choice)
@@ -23,12 +61,26 @@ pub fn of_step(step: Step) -> RunningTime {
 }
 
 pub fn of_choice(choice: Choice) -> RunningTime {
+  claim is_exact(result, [:choice(choice)])
+
   var time = of_steps(choice.options[0].steps)
+  proof option_time(choice, 0, time.shortest)
+  proof option_time(choice, 0, time.longest)
   for index in 1..choice.options.size {
+    invariant every i in 0..index {
+      all_paths_take(choice.options[i].steps, time.shortest, time.longest)
+    }
+
+    invariant some_path_takes([:choice(choice)], time.shortest)
+    invariant some_path_takes([:choice(choice)], time.longest)
+
     other = of_steps(choice.options[index].steps)
+    proof option_time(choice, index, other.shortest)
+    proof option_time(choice, index, other.longest)
     time.shortest = min(time.shortest, other.shortest)
     time.longest = max(time.longest, other.longest)
   }
 
+  proof choice_bounds(choice, time.shortest, time.longest)
   time
 }

@@ -1,0 +1,102 @@
+part of timing
+
+proof fn path_takes(steps: [Step], picks: [Pick]) {
+  require is_path(steps, picks)
+  claim some_path_takes(steps, minutes_on(steps, picks))
+
+  route = Route { picks }
+  prove is_path(steps, route.picks) and minutes_on(steps, route.picks) == minutes_on(steps, picks)
+}
+
+proof fn path_is_bounded(steps: [Step], picks: [Pick], least: Int, most: Int) {
+  require is_path(steps, picks), all_paths_take(steps, least, most)
+  claim least <= minutes_on(steps, picks) <= most
+
+  route = Route { picks }
+  prove is_path(steps, route.picks) and least <= minutes_on(steps, route.picks) <= most
+}
+
+proof fn no_steps() {
+  claim some_path_takes([], 0) and all_paths_take([], 0, 0)
+
+  path_takes([], [])
+}
+
+proof fn one_card(card: Card) {
+  claim some_path_takes([:card(card)], card.minutes)
+  claim all_paths_take([:card(card)], card.minutes, card.minutes)
+
+  path_takes([:card(card)], [])
+}
+
+proof fn times_add(first: [Step], first_minutes: Int, rest: [Step], rest_minutes: Int) {
+  require some_path_takes(first, first_minutes), some_path_takes(rest, rest_minutes)
+  claim some_path_takes(first + rest, first_minutes + rest_minutes)
+
+  prove every a: Route {
+    every b: Route {
+      if is_path(first, a.picks) and is_path(rest, b.picks) {
+        some_path_takes(first + rest, minutes_on(first, a.picks) + minutes_on(rest, b.picks))
+      }
+    }
+  } by {
+    paths.joined(first, a.picks, rest, b.picks)
+    path_takes(first + rest, a.picks + b.picks)
+  }
+}
+
+proof fn bounds_add(
+  first: [Step],
+  least: Int,
+  most: Int,
+  rest: [Step],
+  rest_least: Int,
+  rest_most: Int,
+) {
+  require all_paths_take(first, least, most), all_paths_take(rest, rest_least, rest_most)
+  claim all_paths_take(first + rest, least + rest_least, most + rest_most)
+
+  prove every route: Route {
+    if is_path(first + rest, route.picks) {
+      least + rest_least <= minutes_on(first + rest, route.picks) <= most + rest_most
+    }
+  } by {
+    used = paths.picks_used(first, route.picks)
+    paths.starts_with_path(first, rest, route.picks)
+    paths.joined(first, route.picks[..used], rest, route.picks[used..])
+    prove route.picks[..used] + route.picks[used..] == route.picks
+    path_is_bounded(first, route.picks[..used], least, most)
+    path_is_bounded(rest, route.picks[used..], rest_least, rest_most)
+  }
+}
+
+proof fn option_time(choice: Choice, index: Size, minutes: Int) {
+  require index < choice.options.size, some_path_takes(choice.options[index].steps, minutes)
+  claim some_path_takes([:choice(choice)], minutes)
+
+  option = choice.options[index]
+  pick = Pick { choice: choice.heading, option: option.heading, index }
+  prove every route: Route {
+    if is_path(option.steps, route.picks) {
+      some_path_takes([:choice(choice)], minutes_on(option.steps, route.picks))
+    }
+  } by {
+    paths.picked(choice, [pick] + route.picks)
+    prove ([pick] + route.picks)[1..] == route.picks
+    path_takes([:choice(choice)], [pick] + route.picks)
+  }
+}
+
+proof fn choice_bounds(choice: Choice, least: Int, most: Int) {
+  require every option in choice.options { all_paths_take(option.steps, least, most) }
+  claim all_paths_take([:choice(choice)], least, most)
+
+  prove every route: Route {
+    if is_path([:choice(choice)], route.picks) {
+      least <= minutes_on([:choice(choice)], route.picks) <= most
+    }
+  } by {
+    paths.picked(choice, route.picks)
+    path_is_bounded(choice.options[route.picks[0].index].steps, route.picks[1..], least, most)
+  }
+}
