@@ -1,26 +1,98 @@
 // Finds the places where some path needs a concept that it hasn't taught. It never lists the paths,
 // since each choice at least doubles their number.
-import ./lesson { Choice, Concept, Heading, Lesson, Pick, Step }
+import ./lesson { Card, Choice, Concept, Heading, Lesson, Pick, Step }
+import ./paths { Route, cards_on, is_offered, is_path }
+
+part proofs/gaps
 
 pub data Need { card: Heading, concept: Concept }
 
 // A need that isn't met if the teacher makes these picks, which lead from the start to its card.
 pub data Gap { need: Need, picks: List<Pick> }
 
+// Students who do these cards in order always know what the next one needs.
+spec fn is_teachable(prior: [Concept], cards: [Card]) -> Bool {
+  every at, card in cards {
+    every concept in card.needs {
+      prior.has(concept) or any earlier in cards[..at] { earlier.teaches.has(concept) }
+    }
+  }
+}
+
+// A teacher who makes just these picks arrives at the need's card, which does need its concept, and
+// no card on the way has taught that.
+spec fn exposes(steps: [Step], picks: [Pick], need: Need) -> Bool {
+  decreases (picks.size, steps.size)
+
+  if steps.size == 0 { return false }
+  match steps[0] {
+    :card(card) => (picks.size == 0 and card.heading == need.card and card.needs.has(need.concept))
+      or (not card.teaches.has(need.concept) and exposes(steps[1..], picks, need))
+    :choice(choice) => picks.size > 0
+      and is_offered(choice, picks[0])
+      and exposes(choice.options[picks[0].index].steps + steps[1..], picks[1..], need)
+  }
+}
+
+spec fn is_gap(lesson: Lesson, need: Need, picks: [Pick]) -> Bool {
+  not lesson.prior.has(need.concept) and exposes(lesson.steps, picks, need)
+}
+
 // A lesson that has no gaps. Only `check` can make one.
 pub type SoundLesson { pub readonly lesson: Lesson }
+  // Whatever the teacher picks, each concept is known before it's needed.
+  claim every route: Route {
+    is_teachable(@lesson.prior, cards_on(@lesson.steps, route.picks))
+  }
 
 pub type Verdict = sound(SoundLesson) | unsound(List<Gap>)
 
-pub fn check(take lesson: Lesson) -> Verdict {
+pub fn check(lesson: Lesson) -> Verdict {
+  claim if result is :sound(sound) { sound.lesson == lesson }
+
+  // A lesson is only rejected for gaps that are real, and that would leave students lost.
+  claim if result is :unsound(gaps) {
+    gaps.size > 0 and every gap in gaps {
+      is_gap(lesson, gap.need, gap.picks)
+        and not is_teachable(lesson.prior, cards_on(lesson.steps, gap.picks))
+    }
+  }
+
+  // No gap is left out.
+  claim every need: Need {
+    every route: Route {
+      if is_gap(lesson, need, route.picks) {
+        result is :unsound(gaps) and any gap in gaps { gap.need == need }
+      }
+    }
+  }
+
+  claim terminates
+
   prior = Set.of(lesson.prior)
   var gaps = List<Gap>()
-  for need in summarize(lesson.steps).unmet {
+  unmet = summarize(lesson.steps).unmet
+  for at, need in unmet {
+    invariant every gap in gaps {
+      is_gap(lesson, gap.need, gap.picks)
+        and not is_teachable(lesson.prior, cards_on(lesson.steps, gap.picks))
+    }
+
+    invariant every done in unmet[..at] {
+      lesson.prior.has(done.concept) or any gap in gaps { gap.need == done }
+    }
+
     if prior.has(need.concept) { continue }
+
+    // So route_to finds a route, and the panic can't happen.
+    prove can_expose(lesson.steps, need)
     picks = route_to(lesson.steps, need) else panic("an unmet need has a route to it")
+    proof gap_is_harmful(lesson, need, picks)
     gaps.push(Gap { need, picks })
   }
 
+  proof none_is_missed(lesson.steps)
+  proof if gaps.is_empty() { all_are_teachable(lesson) }
   if gaps.is_empty() { :sound(SoundLesson { lesson }) } else { :unsound(gaps) }
 }
 
@@ -30,9 +102,20 @@ type Summary {
   unmet: List<Need>,     // Some path through the steps reaches each of these before teaching it.
 }
 
+spec fn describes(summary: Summary, steps: [Step]) -> Bool {
+  (every concept: Concept { summary.taught.has(concept) == always_teach(steps, concept) })
+    and (every need: Need { summary.unmet.has(need) == can_expose(steps, need) })
+}
+
 fn summarize(steps: [Step]) -> Summary {
+  claim describes(result, steps)
+
   var taught = Set<Concept>(), unmet = List<Need>()
-  for step in steps {
+  for at, step in steps {
+    invariant every concept: Concept { taught.has(concept) == always_teach(steps[..at], concept) }
+    invariant every need: Need { unmet.has(need) == can_expose(steps[..at], need) }
+
+    proof one_more(steps, at)
     next = summarize_step(step)
     unmet.append(next.unmet.filter(need => not taught.has(need.concept)))
     taught.add_all(next.taught)
@@ -42,6 +125,9 @@ fn summarize(steps: [Step]) -> Summary {
 }
 
 fn summarize_step(step: Step) -> Summary {
+  claim every concept: Concept { result.taught.has(concept) == step_teaches(step, concept) }
+  claim every need: Need { result.unmet.has(need) == step_exposes(step, need) }
+
   match step {
     :card(card) => Summary {
       taught: Set.of(card.teaches),
@@ -53,8 +139,25 @@ fn summarize_step(step: Step) -> Summary {
 
 // After the branches rejoin, only what all of them teach can be counted on.
 fn summarize_choice(choice: Choice) -> Summary {
+  claim every concept: Concept {
+    result.taught.has(concept) == step_teaches(:choice(choice), concept)
+  }
+
+  claim every need: Need {
+    result.unmet.has(need) == step_exposes(:choice(choice), need)
+  }
+
   var summary = summarize(choice.options[0].steps)
   for index in 1..choice.options.size {
+    invariant every concept: Concept {
+      summary.taught.has(concept)
+        == every i in 0..index { always_teach(choice.options[i].steps, concept) }
+    }
+
+    invariant every need: Need {
+      summary.unmet.has(need) == any i in 0..index { can_expose(choice.options[i].steps, need) }
+    }
+
     other = summarize(choice.options[index].steps)
     summary.taught.retain_all(other.taught)
     summary.unmet.append(other.unmet)
@@ -65,16 +168,39 @@ fn summarize_choice(choice: Choice) -> Summary {
 
 // Returns picks that lead to the need's card without teaching its concept, if there are any.
 fn route_to(steps: [Step], need: Need) -> List<Pick>? {
+  claim if result is some(route) {
+    exposes(steps, route, need)
+  } else {
+    not can_expose(steps, need)
+  }
+
   var picks = List<Pick>()
-  for step in steps {
-    if route_into(step, need) is some(rest) { return picks + rest }
-    picks.append(try route_past(step, need.concept))
+  for at, step in steps {
+    invariant avoids(steps[..at], picks, need.concept) and not can_expose(steps[..at], need)
+
+    proof one_more(steps, at)
+    if route_into(step, need) is some(rest) {
+      proof exposes_at(steps, at, picks, rest, need)
+      return picks + rest
+    }
+
+    proof concatenated(steps[..at + 1], steps[at + 1..], need)
+    prove steps[..at + 1] + steps[at + 1..] == steps
+    past = try route_past(step, need.concept)
+    proof avoids_one_more(steps, at, picks, past, need.concept)
+    picks.append(past)
   }
 
   none
 }
 
 fn route_into(step: Step, need: Need) -> List<Pick>? {
+  claim if result is some(route) {
+    exposes([step], route, need)
+  } else {
+    not step_exposes(step, need)
+  }
+
   match step {
     :card(card) => if card.heading == need.card and card.needs.has(need.concept) { return [] }
     :choice(choice) => for index, option in choice.options {
@@ -88,12 +214,31 @@ fn route_into(step: Step, need: Need) -> List<Pick>? {
 // Returns picks that lead all the way through the steps without teaching the concept, if there are
 // any.
 fn route_through(steps: [Step], concept: Concept) -> List<Pick>? {
+  claim if result is some(route) {
+    avoids(steps, route, concept)
+  } else {
+    always_teach(steps, concept)
+  }
+
   var picks = List<Pick>()
-  for step in steps { picks.append(try route_past(step, concept)) }
+  for at, step in steps {
+    invariant avoids(steps[..at], picks, concept)
+
+    past = try route_past(step, concept)
+    proof avoids_one_more(steps, at, picks, past, concept)
+    picks.append(past)
+  }
+
   picks
 }
 
 fn route_past(step: Step, concept: Concept) -> List<Pick>? {
+  claim if result is some(route) {
+    avoids([step], route, concept)
+  } else {
+    step_teaches(step, concept)
+  }
+
   match step {
     :card(card) => if not card.teaches.has(concept) { return [] }
     :choice(choice) => for index, option in choice.options {
@@ -106,6 +251,10 @@ fn route_past(step: Step, concept: Concept) -> List<Pick>? {
   none
 }
 
-fn starting_with(choice: Choice, index: Size, take rest: List<Pick>) -> List<Pick> {
+fn starting_with(choice: Choice, index: Size, rest: [Pick]) -> List<Pick> {
+  require index < choice.options.size
+  claim result.size > 0 and is_offered(choice, result[0]) and result[0].index == index
+  claim result[1..] == rest
+
   [Pick { choice: choice.heading, option: choice.options[index].heading, index }] + rest
 }
