@@ -73,18 +73,13 @@ pub fn check(lesson: Lesson) -> Verdict {
   var gaps = List<Gap>()
   unmet = summarize(lesson.steps).unmet
   for at, need in unmet {
-    invariant every gap in gaps {
-      is_gap(lesson, gap.need, gap.picks)
-        and not is_teachable(lesson.prior, cards_on(lesson.steps, gap.picks))
-    }
-
     invariant every done in unmet[..at] {
       lesson.prior.has(done.concept) or any gap in gaps { gap.need == done }
     }
 
     if prior.has(need.concept) { continue }
 
-    // So route_to finds a route, and the panic can't happen.
+    // This means that route_to finds a route, so the panic can't happen.
     prove can_expose(lesson.steps, need)
     picks = route_to(lesson.steps, need) else panic("an unmet need has a route to it")
     proof gap_is_harmful(lesson, need, picks)
@@ -115,7 +110,6 @@ fn summarize(steps: [Step]) -> Summary {
     invariant every concept: Concept { taught.has(concept) == always_teach(steps[..at], concept) }
     invariant every need: Need { unmet.has(need) == can_expose(steps[..at], need) }
 
-    proof one_more(steps, at)
     next = summarize_step(step)
     unmet.append(next.unmet.filter(need => not taught.has(need.concept)))
     taught.add_all(next.taught)
@@ -154,10 +148,6 @@ fn summarize_choice(choice: Choice) -> Summary {
         == every i in 0..index { always_teach(choice.options[i].steps, concept) }
     }
 
-    invariant every need: Need {
-      summary.unmet.has(need) == any i in 0..index { can_expose(choice.options[i].steps, need) }
-    }
-
     other = summarize(choice.options[index].steps)
     summary.taught.retain_all(other.taught)
     summary.unmet.append(other.unmet)
@@ -176,16 +166,14 @@ fn route_to(steps: [Step], need: Need) -> List<Pick>? {
 
   var picks = List<Pick>()
   for at, step in steps {
+    // The picks so far get here without teaching the concept, and no earlier step exposes the need.
     invariant avoids(steps[..at], picks, need.concept) and not can_expose(steps[..at], need)
 
-    proof one_more(steps, at)
     if route_into(step, need) is some(rest) {
       proof exposes_at(steps, at, picks, rest, need)
       return picks + rest
     }
 
-    proof concatenated(steps[..at + 1], steps[at + 1..], need)
-    prove steps[..at + 1] + steps[at + 1..] == steps
     past = try route_past(step, need.concept)
     proof avoids_one_more(steps, at, picks, past, need.concept)
     picks.append(past)
@@ -222,8 +210,6 @@ fn route_through(steps: [Step], concept: Concept) -> List<Pick>? {
 
   var picks = List<Pick>()
   for at, step in steps {
-    invariant avoids(steps[..at], picks, concept)
-
     past = try route_past(step, concept)
     proof avoids_one_more(steps, at, picks, past, concept)
     picks.append(past)

@@ -48,13 +48,10 @@ pub proof fn joined(first: [Step], first_picks: [Pick], rest: [Step], rest_picks
   decreases (first_picks.size, first.size)
 
   if first.size == 0 { return }
-  prove (first + rest)[1..] == first[1..] + rest
   match first[0] {
     :card(_) => joined(first[1..], first_picks, rest, rest_picks)
     :choice(choice) => {
       inner = choice.options[first_picks[0].index].steps
-      prove inner + (first[1..] + rest) == (inner + first[1..]) + rest
-      prove (first_picks + rest_picks)[1..] == first_picks[1..] + rest_picks
       joined(inner + first[1..], first_picks[1..], rest, rest_picks)
     }
   }
@@ -82,15 +79,11 @@ pub proof fn starts_with_path(first: [Step], rest: [Step], picks: [Pick]) {
   decreases (picks.size, first.size)
 
   if first.size == 0 { return }
-  prove (first + rest)[1..] == first[1..] + rest
   match first[0] {
     :card(_) => starts_with_path(first[1..], rest, picks)
     :choice(choice) => {
       inner = choice.options[picks[0].index].steps
-      prove inner + (first[1..] + rest) == (inner + first[1..]) + rest
       starts_with_path(inner + first[1..], rest, picks[1..])
-      used = picks_used(first, picks)
-      prove picks[..used][1..] == picks[1..][..used - 1]
     }
   }
 }

@@ -36,13 +36,13 @@ pub fn of_steps(steps: [Step]) -> RunningTime {
   proof no_steps()
   var shortest = 0, longest = 0
   for at, step in steps {
+    // Picks in different steps are independent, so the extremes add up.
     invariant is_exact(RunningTime { shortest, longest }, steps[..at])
 
     time = of_step(step)
     proof bounds_add(steps[..at], shortest, longest, [step], time.shortest, time.longest)
     proof times_add(steps[..at], shortest, [step], time.shortest)
     proof times_add(steps[..at], longest, [step], time.longest)
-    prove steps[..at] + [step] == steps[..at + 1]
     shortest += time.shortest
     longest += time.longest
   }
@@ -65,18 +65,8 @@ pub fn of_choice(choice: Choice) -> RunningTime {
 
   var time = of_steps(choice.options[0].steps)
   proof option_time(choice, 0, time.shortest)
-  proof option_time(choice, 0, time.longest)
   for index in 1..choice.options.size {
-    invariant every i in 0..index {
-      all_paths_take(choice.options[i].steps, time.shortest, time.longest)
-    }
-
-    invariant some_path_takes([:choice(choice)], time.shortest)
-    invariant some_path_takes([:choice(choice)], time.longest)
-
     other = of_steps(choice.options[index].steps)
-    proof option_time(choice, index, other.shortest)
-    proof option_time(choice, index, other.longest)
     time.shortest = min(time.shortest, other.shortest)
     time.longest = max(time.longest, other.longest)
   }

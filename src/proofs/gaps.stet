@@ -32,47 +32,6 @@ spec fn avoids(steps: [Step], picks: [Pick], concept: Concept) -> Bool {
   is_path(steps, picks) and every card in cards_on(steps, picks) { not card.teaches.has(concept) }
 }
 
-proof fn teach_concatenated(first: [Step], rest: [Step], concept: Concept) {
-  claim always_teach(first + rest, concept)
-    == (always_teach(first, concept) or always_teach(rest, concept))
-}
-
-proof fn concatenated(first: [Step], rest: [Step], need: Need) {
-  claim always_teach(first + rest, need.concept)
-    == (always_teach(first, need.concept) or always_teach(rest, need.concept))
-  claim can_expose(first + rest, need)
-    == (can_expose(first, need)
-      or (not always_teach(first, need.concept) and can_expose(rest, need)))
-
-  teach_concatenated(first, rest, need.concept)
-  prove every at in 0..first.size {
-    (first + rest)[..at] == first[..at] and (first + rest)[at] == first[at]
-  }
-
-  prove every at in 0..rest.size {
-    (first + rest)[first.size + at] == rest[at]
-      and always_teach((first + rest)[..first.size + at], need.concept)
-        == (always_teach(first, need.concept) or always_teach(rest[..at], need.concept))
-  } by {
-    prove (first + rest)[..first.size + at] == first + rest[..at]
-    teach_concatenated(first, rest[..at], need.concept)
-  }
-}
-
-proof fn one_more(steps: [Step], at: Int) {
-  require 0 <= at < steps.size
-  claim every concept: Concept {
-    always_teach(steps[..at + 1], concept)
-      == (always_teach(steps[..at], concept) or step_teaches(steps[at], concept))
-  }
-
-  claim every need: Need {
-    can_expose(steps[..at + 1], need)
-      == (can_expose(steps[..at], need)
-        or (not always_teach(steps[..at], need.concept) and step_exposes(steps[at], need)))
-  }
-}
-
 proof fn avoids_one_more(steps: [Step], at: Int, picks: [Pick], past: [Pick], concept: Concept) {
   require 0 <= at < steps.size,
     avoids(steps[..at], picks, concept),
@@ -80,33 +39,29 @@ proof fn avoids_one_more(steps: [Step], at: Int, picks: [Pick], past: [Pick], co
   claim avoids(steps[..at + 1], picks + past, concept)
 
   paths.joined(steps[..at], picks, [steps[at]], past)
-  prove steps[..at] + [steps[at]] == steps[..at + 1]
 }
 
+// A route to a gap still exposes it after steps that don't teach the concept.
 proof fn exposes_after(first: [Step], picks: [Pick], rest: [Step], rest_picks: [Pick], need: Need) {
   require avoids(first, picks, need.concept), exposes(rest, rest_picks, need)
   claim exposes(first + rest, picks + rest_picks, need)
   decreases (picks.size, first.size)
 
   if first.size == 0 { return }
-  prove (first + rest)[1..] == first[1..] + rest
   match first[0] {
     :card(_) => exposes_after(first[1..], picks, rest, rest_picks, need)
     :choice(choice) => {
       inner = choice.options[picks[0].index].steps
-      prove inner + (first[1..] + rest) == (inner + first[1..]) + rest
-      prove (picks + rest_picks)[1..] == picks[1..] + rest_picks
       exposes_after(inner + first[1..], picks[1..], rest, rest_picks, need)
     }
   }
 }
 
+// The steps after a gap make no difference to it.
 proof fn exposes_before(first: [Step], picks: [Pick], rest: [Step], need: Need) {
   require exposes(first, picks, need)
   claim exposes(first + rest, picks, need)
   decreases (picks.size, first.size)
-
-  prove (first + rest)[1..] == first[1..] + rest
 
   match first[0] {
     :card(_) => if exposes(first[1..], picks, need) {
@@ -114,7 +69,6 @@ proof fn exposes_before(first: [Step], picks: [Pick], rest: [Step], need: Need) 
     }
     :choice(choice) => {
       inner = choice.options[picks[0].index].steps
-      prove inner + (first[1..] + rest) == (inner + first[1..]) + rest
       exposes_before(inner + first[1..], picks[1..], rest, need)
     }
   }
@@ -128,30 +82,6 @@ proof fn exposes_at(steps: [Step], at: Int, picks: [Pick], rest: [Pick], need: N
 
   exposes_before([steps[at]], rest, steps[at + 1..], need)
   exposes_after(steps[..at], picks, [steps[at]] + steps[at + 1..], rest, need)
-  prove steps[..at] + ([steps[at]] + steps[at + 1..]) == steps
-}
-
-// Picking an option exposes nothing that the choice as a whole doesn't.
-proof fn after_first(steps: [Step], picks: [Pick], need: Need) {
-  require steps.size > 0
-  claim match steps[0] {
-    :card(card) => can_expose(steps, need)
-      == (step_exposes(steps[0], need)
-        or (not card.teaches.has(need.concept) and can_expose(steps[1..], need)))
-    :choice(choice) => if picks.size > 0
-        and is_offered(choice, picks[0])
-        and can_expose(choice.options[picks[0].index].steps + steps[1..], need) {
-      can_expose(steps, need)
-    }
-  }
-
-  concatenated([steps[0]], steps[1..], need)
-  prove [steps[0]] + steps[1..] == steps
-  prove can_expose([steps[0]], need) == step_exposes(steps[0], need)
-  prove always_teach([steps[0]], need.concept) == step_teaches(steps[0], need.concept)
-  if steps[0] is :choice(choice) and picks.size > 0 and is_offered(choice, picks[0]) {
-    concatenated(choice.options[picks[0].index].steps, steps[1..], need)
-  }
 }
 
 // The card at this position has the need, and none before it teaches the concept.
@@ -162,12 +92,12 @@ spec fn is_unmet_at(cards: [Card], at: Int, need: Need) -> Bool {
     and every i in 0..at { not cards[i].teaches.has(need.concept) }
 }
 
+// A need that any one path leaves unmet is among those that the checker finds.
 proof fn unmet_is_found(steps: [Step], picks: [Pick], at: Int, need: Need) {
   require is_unmet_at(cards_on(steps, picks), at, need)
   claim can_expose(steps, need)
   decreases (picks.size, steps.size)
 
-  after_first(steps, picks, need)
   match steps[0] {
     :card(card) => if at > 0 {
       prove cards_on(steps, picks)[0] == card

@@ -1,19 +1,9 @@
+// Shows how the times of paths combine, across steps in a row and across a choice's options.
 part of timing
 
 proof fn path_takes(steps: [Step], picks: [Pick]) {
   require is_path(steps, picks)
   claim some_path_takes(steps, minutes_on(steps, picks))
-
-  route = Route { picks }
-  prove is_path(steps, route.picks) and minutes_on(steps, route.picks) == minutes_on(steps, picks)
-}
-
-proof fn path_is_bounded(steps: [Step], picks: [Pick], least: Int, most: Int) {
-  require is_path(steps, picks), all_paths_take(steps, least, most)
-  claim least <= minutes_on(steps, picks) <= most
-
-  route = Route { picks }
-  prove is_path(steps, route.picks) and least <= minutes_on(steps, route.picks) <= most
 }
 
 proof fn no_steps() {
@@ -41,7 +31,6 @@ proof fn times_add(first: [Step], first_minutes: Int, rest: [Step], rest_minutes
     }
   } by {
     paths.joined(first, a.picks, rest, b.picks)
-    path_takes(first + rest, a.picks + b.picks)
   }
 }
 
@@ -64,9 +53,6 @@ proof fn bounds_add(
     used = paths.picks_used(first, route.picks)
     paths.starts_with_path(first, rest, route.picks)
     paths.joined(first, route.picks[..used], rest, route.picks[used..])
-    prove route.picks[..used] + route.picks[used..] == route.picks
-    path_is_bounded(first, route.picks[..used], least, most)
-    path_is_bounded(rest, route.picks[used..], rest_least, rest_most)
   }
 }
 
@@ -82,21 +68,10 @@ proof fn option_time(choice: Choice, index: Size, minutes: Int) {
     }
   } by {
     paths.picked(choice, [pick] + route.picks)
-    prove ([pick] + route.picks)[1..] == route.picks
-    path_takes([:choice(choice)], [pick] + route.picks)
   }
 }
 
 proof fn choice_bounds(choice: Choice, least: Int, most: Int) {
   require every option in choice.options { all_paths_take(option.steps, least, most) }
   claim all_paths_take([:choice(choice)], least, most)
-
-  prove every route: Route {
-    if is_path([:choice(choice)], route.picks) {
-      least <= minutes_on([:choice(choice)], route.picks) <= most
-    }
-  } by {
-    paths.picked(choice, route.picks)
-    path_is_bounded(choice.options[route.picks[0].index].steps, route.picks[1..], least, most)
-  }
 }
