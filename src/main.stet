@@ -23,6 +23,16 @@ const exit_gaps: u8 = 1
 const exit_bad_input: u8 = 2
 const exit_output_lost: u8 = 3
 
+// Apart from --help, all that's printed is the plan of the lesson that was parsed, and only a
+// SoundLesson has a plan.
+claim never uses Stdout except [io.write_stdout, cli.read, cli.report]
+
+claim before io.write_stdout(output) {
+  any plan.render(sound) returned text {
+    output == text.bytes and any parser.parse(_, _) returned lesson { sound.lesson == lesson }
+  }
+}
+
 fn main() -> u8 {
   options = cli.read<Options>("lessonplan") catch e { return cli.report(e) }
   prior = read_prior(options.prior) catch e {
