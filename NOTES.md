@@ -16,3 +16,17 @@
 5. The plan shows every card and every option that I wrote, in order. A line that can't be
    understood is reported, and never skipped.
 6. Dozens of choices are checked promptly, though they make trillions of paths.
+
+## Other rules
+- All syntax errors are reported in one run, and gaps aren't looked for until there are none.
+- A gap is reported once for each card and concept, in the file's order, with one way to expose it.
+- Runs of spaces, and whether an accent was typed as one character or two, don't matter in a name.
+  A concept's name can't have a comma. A blank or repeated name in a list is dropped.
+- A file has to be UTF-8, with LF or CR LF line ends. Control characters other than tabs, and marks
+  that change the direction of text, are syntax errors, even in a comment.
+- A card takes from 0 to 4,294,967,295 minutes.
+- A file with no card and no choice is a syntax error.
+- Choices nest up to 1,000 deep, and a deeper one is a syntax error. The plan stops indenting after
+  8 levels.
+- A card is split across pages only if it's taller than a page, counting the headings just above it
+  and the ends of choices just below it.
