@@ -68,6 +68,40 @@ test "every gap is reported, even one that no choice leads to" with scenarios {
   })
 }
 
+test "a hint names every card that teaches the concept, wherever it is" with scenarios {
+  lesson = """
+    choice: Explore
+      option: Skip
+      option: Lab
+        card: Blocks
+          minutes: 1
+          teaches: density
+      option: Film
+        card: Ships
+          minutes: 1
+          teaches: buoyancy, density
+    end
+    card: Quiz
+      minutes: 1
+      needs: density
+    card: Recap
+      minutes: 1
+      teaches: density
+    """
+  with_lesson(lesson, () => {
+    stderr = """
+      in:12: card "Quiz" needs "density" before it's taught
+        These choices expose the gap:
+          1. At "Explore" (line 1), pick "Skip" (line 2).
+        It's taught only by "Blocks" (line 4), "Ships" (line 8), "Recap" (line 15).
+
+      No plan was printed: the lesson has 1 gap.
+
+      """
+    expect run_command("in") == CommandResult { exit_code: 1, stderr }
+  })
+}
+
 test "a concept that differs only in its capitals is suggested" with scenarios {
   with_lesson(example + "card: Quiz\nminutes: 5\nneeds: Density, MASS", () => {
     stderr = run_command("in").stderr

@@ -64,6 +64,60 @@ test "a plan shows the running times, the cards and the choices" {
     """
 }
 
+test "a plan shows a choice's later options, and all that a card needs, teaches and notes" {
+  file = """
+    prior: mass, volume, units
+    choice: Explore
+      option: Skip
+      option: Read
+      option: Lab
+        card: Blocks
+          minutes: 15
+          needs: mass, volume, units
+          teaches: density, displacement, error
+          note: Use the big scale.
+          note: Mop up.
+          note: Mop up.
+      option: Film
+        card: Ships
+          minutes: 4
+        card: Questions
+          minutes: 2
+    end
+    """
+  expect plan_for(file) == """
+    Lesson plan
+    ========================================================================
+    Shortest running time: 0 min
+    Longest running time:  15 min
+    Prior knowledge:       mass, volume, units
+
+    CHOICE 1: Explore (pick one) .................................. 0-15 min
+    |
+    +-( ) Option 1A: Skip ............................................ 0 min
+    |
+    +-( ) Option 1B: Read ............................................ 0 min
+    |
+    +-( ) Option 1C: Lab ............................................ 15 min
+    |
+    |   [ ] Blocks .................................................. 15 min
+    |       Needs:   mass, volume, units
+    |       Teaches: density, displacement, error
+    |       Note:    Use the big scale.
+    |       Note:    Mop up.
+    |       Note:    Mop up.
+    |
+    +-( ) Option 1D: Film ............................................ 6 min
+    |
+    |   [ ] Ships .................................................... 4 min
+    |
+    |   [ ] Questions ................................................ 2 min
+    |
+    END OF CHOICE 1
+
+    """
+}
+
 test "options are lettered like a spreadsheet's columns" {
   expect [0, 25, 26, 27, 701, 702].map(n => letters(n)) == ["A", "Z", "AA", "AB", "ZZ", "AAA"]
 }
