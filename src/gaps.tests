@@ -1,3 +1,4 @@
+import ./drawn
 import ./model
 import ./parser
 
@@ -77,7 +78,7 @@ fn gaps_by_trying(lesson: Lesson) -> List<Gap> {
 test "the gaps are those that trying every path finds, once each and in the file's order" {
   var sound_count = 0
   for seed in 0..400 {
-    lesson = model.random_lesson(seed)
+    lesson = drawn.draw(u64(seed)).lesson
     found = gaps_in(lesson)
     expected = gaps_by_trying(lesson)
     expect found.all(gap => expected.has(gap))

@@ -1,3 +1,5 @@
+import ./drawn
+
 fn mistakes(file: Str) -> List<Text> {
   _ = parse(file) catch e { return e.all.map(each => "{each.line}: {each.message}") }
   []
@@ -73,6 +75,11 @@ test "choices nest, an option may be empty, and the lesson goes on after the end
 
 test "a file from Windows is read" {
   expect parse("\u{feff}card: A\r\nminutes: 5\r\n").steps == [card("A", 1, 5)]
+}
+
+test "a lesson is read as it was meant, however it was typed" (seed: u64) {
+  written = drawn.draw(seed)
+  expect parse(written.file) == written.lesson
 }
 
 test "mistakes in a card" {

@@ -1,3 +1,4 @@
+import ./drawn
 import ./model
 import ./parser
 
@@ -20,7 +21,7 @@ test "the longest cards add up exactly" {
 
 test "the times are those that trying every path finds" {
   for seed in 0..400 {
-    steps = model.random_lesson(seed).steps
+    steps = drawn.draw(u64(seed)).lesson.steps
     totals = model.all_walks(steps).map(walk => walk.visits.sum(visit => Int(visit.card.minutes)))
     time = of_steps(steps)
     expect totals.min() == time.shortest and totals.max() == time.longest
