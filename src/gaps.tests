@@ -57,30 +57,12 @@ test "one bad path is found among 2^80" {
   expect described(choice.repeat(80) + needing("a")) == ["Use needs a after [{"No ".repeat(79)}No]"]
 }
 
-// Teaches the lesson in every possible way, and notes each time that the students are lost.
-fn gaps_by_trying(lesson: Lesson) -> List<Gap> {
-  var gaps = List<Gap>()
-  for walk in model.all_walks(lesson.steps) {
-    var known = copy lesson.prior
-    for visit in walk.visits {
-      for concept in visit.card.needs {
-        if known.has(concept) { continue }
-        gaps.push(Gap { need: Need { card: visit.card.heading, concept }, picks: visit.picks })
-      }
-
-      known.extend(visit.card.teaches)
-    }
-  }
-
-  gaps
-}
-
 test "the gaps are those that trying every path finds, once each and in the file's order" {
   var sound_count = 0
   for seed in 0..400 {
     lesson = drawn.draw(u64(seed)).lesson
     found = gaps_in(lesson)
-    expected = gaps_by_trying(lesson)
+    expected = model.gaps_by_trying(lesson)
     expect found.all(gap => expected.has(gap))
     expect expected.all(gap => found.count(each => each.need == gap.need) == 1)
     expect found.map(gap => gap.need.card.line).is_sorted()

@@ -1,5 +1,10 @@
 // These tests run the real main on a simulated machine.
+import shlex
 import server/scenarios { CommandResult, run_command, start_command }
+import ./drawn
+import ./lesson { Lesson }
+import ./model
+import ./printed
 
 const example: Str = embed "../examples/density.lesson"
 
@@ -161,5 +166,24 @@ test "--prior adds to the file's prior knowledge, and the plan lists it" with sc
     refused = run_command("in --prior '\u{7}'")
     expect refused.exit_code == 2
     expect refused.stderr.contains("--prior: remove the control character U+0007")
+  })
+}
+
+// Runs a drawn lesson for a class that also knows the concepts in `also_known`.
+fn run_drawn(written: drawn.Drawn, also_known: [Concept]) -> (Lesson, CommandResult) {
+  var lesson = Lesson { ..written.lesson, prior: copy also_known }
+  for concept in written.lesson.prior { lesson.prior.push_unique(concept) }
+  arguments = shlex.join(["-", "--prior", also_known.join(",")])
+  (lesson, run_command(arguments, input: written.file))
+}
+
+test "a lesson's text leads to its whole plan, once its gaps are prior knowledge" (seed: u64)
+    with scenarios {
+  written = drawn.draw(seed)
+  missing = Set.of(model.gaps_by_trying(written.lesson).map(gap => gap.need.concept)).keys()
+  with_lesson("", () => {
+    (lesson, outcome) = run_drawn(written, missing)
+    expect outcome.exit_code == 0 and outcome.stderr == ""
+    expect printed.read_plan(outcome.stdout) == printed.expected_plan(lesson)
   })
 }

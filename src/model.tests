@@ -1,5 +1,6 @@
 // Lists every path through a lesson, for the tests to compare answers with.
-import ./lesson { Card, Pick, Step }
+import ./gaps { Gap, Need }
+import ./lesson { Card, Lesson, Pick, Step }
 
 // A card on a path, and the picks that were made before it.
 pub data Visit { card: Card, picks: List<Pick> }
@@ -27,4 +28,27 @@ pub fn all_walks(steps: [Step], start: Walk = Walk {}) -> List<Walk> {
   }
 
   walks
+}
+
+// Teaches the lesson in every possible way, and notes each time that the students are lost.
+pub fn gaps_by_trying(lesson: Lesson) -> List<Gap> {
+  var gaps = List<Gap>()
+  for walk in all_walks(lesson.steps) {
+    var known = copy lesson.prior
+    for visit in walk.visits {
+      for concept in visit.card.needs {
+        if known.has(concept) { continue }
+        gaps.push(Gap { need: Need { card: visit.card.heading, concept }, picks: visit.picks })
+      }
+
+      known.extend(visit.card.teaches)
+    }
+  }
+
+  gaps
+}
+
+// The minutes that each path through the steps takes.
+pub fn times_by_trying(steps: [Step]) -> List<Int> {
+  all_walks(steps).map(walk => walk.visits.sum(visit => Int(visit.card.minutes)))
 }

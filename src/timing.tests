@@ -22,7 +22,7 @@ test "the longest cards add up exactly" {
 test "the times are those that trying every path finds" {
   for seed in 0..400 {
     steps = drawn.draw(u64(seed)).lesson.steps
-    totals = model.all_walks(steps).map(walk => walk.visits.sum(visit => Int(visit.card.minutes)))
+    totals = model.times_by_trying(steps)
     time = of_steps(steps)
     expect totals.min() == time.shortest and totals.max() == time.longest
   }
