@@ -187,3 +187,54 @@ test "a lesson's text leads to its whole plan, once its gaps are prior knowledge
     expect printed.read_plan(outcome.stdout) == printed.expected_plan(lesson)
   })
 }
+
+test "a lesson's text leads to a rejection with each of its gaps, if it has any" (seed: u64)
+    with scenarios {
+  with_lesson("", () => {
+    (lesson, outcome) = run_drawn(drawn.draw(seed), if seed % 3 == 0 { ["mass"] } else { [] })
+    if model.gaps_by_trying(lesson).is_empty() {
+      expect outcome.exit_code == 0 and outcome.stderr == ""
+      expect printed.read_plan(outcome.stdout) == printed.expected_plan(lesson)
+      return
+    }
+
+    expect outcome.exit_code == 1 and outcome.stdout == ""
+    paragraphs = outcome.stderr.split_text("\n\n")
+    allowed = printed.allowed_rejection(lesson)
+    expect paragraphs.size == allowed.size
+    for index, paragraph in paragraphs { expect allowed[index].has(paragraph) }
+  })
+}
+
+table Garbled | text: Str     | message: Str {
+  misspelled  | "teach: mass" | `"teach" isn't a keyword`
+  no_colon    | "needs mass"  | "expected a keyword and a colon"
+  hidden      | "# a\rend"    | "remove the control character U+000D"
+}
+
+test "each garbled line in a lesson is reported, wherever it is, and nothing else is" (
+  seed: u64,
+  first: (u16, Garbled),
+  others: List<(u16, Garbled)>,
+) with scenarios {
+  var input = "", line = 0, expected = List<Text>()
+  rows = drawn.draw(seed).file.trim_prefix("\u{feff}").split('\n').list()
+  for index, row in rows {
+    input.add("{row}\n")
+    line += 1
+    for (position, garbled) in [first] + others {
+      if Int(position) % rows.size != index { continue }
+      input.add("{garbled.text}\n")
+      line += 1
+      expected.push("-:{line}: {garbled.message}")
+    }
+  }
+
+  with_lesson("", () => {
+    outcome = run_command("-", input: input)
+    expect outcome.exit_code == 2 and outcome.stdout == ""
+    reported = outcome.stderr.lines()
+    expect reported.size == expected.size + 1
+    for index, start in expected { expect reported[index].starts_with(start) }
+  })
+}

@@ -1,7 +1,8 @@
 // Works out what the command should print for a lesson, by trying every path. It calls nothing that
 // the command does.
 import unicode
-import ./lesson { Card, Lesson, Step }
+import ./gaps { Gap }
+import ./lesson { Card, Concept, Heading, Lesson, Step }
 import ./model
 
 // Something that a plan says, however it was wrapped, and how many choices it's inside.
@@ -100,3 +101,57 @@ fn time_range(steps: [Step]) -> Text {
   (least, most) = (times[0], times[times.size - 1])
   if least == most { "{least} min" } else { "{least}-{most} min" }
 }
+
+// Lists the paragraphs of a rejection. Each is a list of the texts that would be right there, since
+// any picks that expose a gap will do.
+pub fn allowed_rejection(lesson: Lesson) -> List<List<Text>> {
+  gaps = model.gaps_by_trying(lesson)
+  cards = Set.of(model.all_walks(lesson.steps).flat_map(walk => walk.visits.map(each => each.card)))
+    .keys()
+    .sorted_by(card => card.heading.line)
+
+  var paragraphs = List<List<Text>>()
+  for card in cards {
+    for concept in card.needs {
+      ways = gaps.filter(gap => gap.need.card == card.heading and gap.need.concept == concept)
+      advice = hint(concept, cards, lesson.prior)
+      if not ways.is_empty() {
+        paragraphs.push(ways.map(gap => "{gap_text(gap)}\n  {advice}"))
+      }
+    }
+  }
+
+  count = if paragraphs.size == 1 { "1 gap" } else { "{paragraphs.size} gaps" }
+  paragraphs.push(["No plan was printed: the lesson has {count}.\n"])
+  paragraphs
+}
+
+fn gap_text(gap: Gap) -> Text {
+  card = gap.need.card
+  start = "-:{card.line}: card \"{card.title}\" needs \"{gap.need.concept}\" before it's taught\n"
+  if gap.picks.is_empty() {
+    return start + "  No choice comes before this card, so every path has this gap."
+  }
+
+  var text = start + "  These choices expose the gap:"
+  for index, pick in gap.picks {
+    text.add("\n    {index + 1}. At {cited(pick.choice)}, pick {cited(pick.option)}.")
+  }
+
+  text
+}
+
+fn hint(concept: Concept, cards: [Card], prior: [Concept]) -> Text {
+  sources = cards.filter(card => card.teaches.has(concept)).map(card => cited(card.heading))
+  if not sources.is_empty() { return "It's taught only by {sources.join(", ")}." }
+
+  for other in cards.flat_map(card => card.teaches) + prior {
+    if other.equals_no_case_ascii(concept) {
+      return "No card teaches it. Did you mean \"{other}\"? Capitals matter."
+    }
+  }
+
+  `No card teaches it. If students already know it, list it under "prior:".`
+}
+
+fn cited(heading: Heading) -> Text { "\"{heading.title}\" (line {heading.line})" }
