@@ -37,6 +37,27 @@ nested() {
   }'
 }
 
+# The same, but each inner choice is in the first option, or in the middle one if $2 is 1. Going
+# over that option twice would change no answer, but would double the work at every level.
+nested_early() {
+  awk -v depth="$1" -v is_middle="$2" 'BEGIN {
+    stop = "option: Stop\ncard: Teach\nminutes: 1\nteaches: idea"
+    for (n = 1; n <= depth; n++) {
+      print "choice: Level " n "\n" (is_middle ? stop "\n" : "") "option: Deeper"
+    }
+    for (n = 1; n <= depth; n++) print stop "\nend"
+  }'
+}
+
+# Writes one choice with many options. Only the last leaves "idea" untaught.
+wide() {
+  awk -v count="$1" 'BEGIN {
+    print "choice: Any"
+    for (n = 1; n < count; n++) print "option: Way " n "\ncard: Teach\nminutes: " n "\nteaches: idea"
+    print "option: Skip\nend"
+  }'
+}
+
 quiz() { printf 'card: Quiz\nminutes: 0\nneeds: %s\n' "$1"; }
 
 in_a_row 20000 > lesson
@@ -63,6 +84,25 @@ expect_count out 1000 'END OF CHOICE'
 quiz idea >> lesson
 expect_exit 1
 expect_count err 1000 'pick "Deeper"'
+
+for is_middle in 0 1; do
+  nested_early 200 $is_middle > lesson
+  expect_exit 0
+  expect_count out 200 'END OF CHOICE'
+
+  quiz idea >> lesson
+  expect_exit 1
+  expect_count err 200 'pick "Deeper"'
+done
+
+wide 20000 > lesson
+expect_exit 0
+expect_count out 1 '^Longest running time:  19999 min$'
+expect_count out 20000 '( ) Option'
+
+quiz idea >> lesson
+expect_exit 1
+expect_count err 1 'pick "Skip"'
 
 nested 100000 > lesson
 expect_exit 2
