@@ -1,7 +1,11 @@
 // Turns a lesson file into a Lesson, or into a list of all its mistakes. After a mistake it carries
 // on at the next line. Indentation means nothing, since `option` and `end` give the structure.
 import ./lesson { Card, Choice, Concept, Heading, Lesson, Option, Step }
+import ./meaning { Meaning }
+import ./outline { CardFacts, Mark }
 import ./syntax { Entry, add_concepts }
+
+part proofs/parser
 
 pub data Mistake { line: Int, message: Text }
 
@@ -37,8 +41,19 @@ type Parser {
 
 // The lesson's prior knowledge is `prior`, along with what the file declares.
 pub fn parse(file: [u8], prior: [Concept] = []) -> Lesson fails Mistakes {
+  spec lines = (file.strip_prefix("\u{feff}") else file).parts('\n')
+  spec known = Set.of(prior).keys()
+
+  // Every line was understood, and the lesson holds just what they say, in their order.
+  claim if succeeds { meaning.of_lines(lines, known) == meaning.of_lesson(result) }
+
   var parser = Parser { prior: Set.of(prior) }
   for line in (file.strip_prefix("\u{feff}") else file).split('\n') {
+    invariant 0 <= parser.line <= lines.size and _rest.remaining() == lines[parser.line..]
+    invariant if parser.is_clean() {
+      parser.is_orderly() and meaning.of_lines(lines[..parser.line], known) == parser.meaning()
+    }
+
     parser.read_line(line.strip_suffix("\r") else line)
   }
 
@@ -46,6 +61,12 @@ pub fn parse(file: [u8], prior: [Concept] = []) -> Lesson fails Mistakes {
 }
 
 fn Parser.read_line(edit self, line: [u8]) {
+  claim @line == old @line + 1
+  claim if @is_clean() { (old self).is_clean() }
+  claim if @is_clean() and (old self).is_orderly() {
+    @is_orderly() and meaning.with_line((old self).meaning(), line, @line) == @meaning()
+  }
+
   @line += 1
   entry = syntax.read_entry(line) catch e { return @report_unreadable(e.message()) }
   Entry { keyword, value } = entry else return
@@ -66,6 +87,11 @@ fn Parser.read_line(edit self, line: [u8]) {
 }
 
 fn Parser.finish(take self) -> Lesson fails Mistakes {
+  claim if succeeds { (old self).is_clean() }
+  claim if succeeds and (old self).is_orderly() {
+    meaning.of_lesson(result) == (old self).meaning()
+  }
+
   @close_card()
   for choice in @choices {
     @mistakes.push(Mistake { line: choice.heading.line, message: "this choice has no \"end\"" })
@@ -120,6 +146,12 @@ fn Parser.start_step(edit self) {
 }
 
 fn Parser.add_step(edit self, take step: Step) {
+  claim identical(self, Parser { ..old self, steps: @steps, choices: @choices })
+  claim @choices.size == (old @choices).size
+  claim if has_room(old @choices) {
+    has_room(@choices) and @closed_marks() == (old self).closed_marks() + outline.of_step(step)
+  }
+
   edit choice = @choices.last() else return @steps.push(step)
 
   // If there's no option yet, start_step has reported that.
@@ -127,6 +159,8 @@ fn Parser.add_step(edit self, take step: Step) {
 }
 
 fn Parser.open_card(edit self, title: Str) {
+  claim @has_added(old self, :card(meaning.new_card(Heading { title, line: @line })))
+
   @start_step()
   @card = OpenCard { heading: @heading("card", title) }
 }
@@ -156,6 +190,8 @@ fn Parser.set_minutes(edit self, digits: Str) {
 }
 
 fn Parser.close_card(edit self) {
+  claim @card is none and @now_means(old self, (old self).meaning())
+
   card = @card.take() else return
   minutes = card.minutes else {
     if not card.is_damaged {
@@ -175,6 +211,8 @@ fn Parser.close_card(edit self) {
 }
 
 fn Parser.open_choice(edit self, title: Str) {
+  claim @has_added(old self, :choice(Heading { title, line: @line }))
+
   @start_step()
   if @choices.size == max_nesting {
     @report("choices can't be nested more than {max_nesting.with_commas()} deep")
@@ -184,6 +222,8 @@ fn Parser.open_choice(edit self, title: Str) {
 }
 
 fn Parser.open_option(edit self, title: Str) {
+  claim @has_added(old self, :option(Heading { title, line: @line }))
+
   @close_card()
   heading = @heading("option", title)
   edit choice = @choices.last() else return @report("\"option:\" has to be inside a choice")
@@ -191,6 +231,8 @@ fn Parser.open_option(edit self, title: Str) {
 }
 
 fn Parser.close_choice(edit self, value: Str) {
+  claim @has_added(old self, :end)
+
   @close_card()
   if not value.is_empty() { @report("\"end\" has to be alone on its line") }
   OpenChoice { heading, options } = @choices.pop() else return @report("there's no choice to end")

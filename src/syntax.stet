@@ -31,6 +31,11 @@ pub fn tidy(bytes: [u8]) -> Text {
 
 // Returns none for a blank line or a comment.
 pub fn read_entry(line: [u8]) -> Entry? {
+  // No other line is skipped.
+  claim if succeeds {
+    (result is none) == (tidy(line).is_empty() or tidy(line).starts_with("#"))
+  }
+
   text = tidy(line)
   if text.is_empty() or text.starts_with("#") { return none }
   if text.lower_ascii() == "end" { return Entry { keyword: :end, value: "" } }
@@ -41,9 +46,28 @@ pub fn read_entry(line: [u8]) -> Entry? {
   Entry { keyword, value: after.trim() }
 }
 
+spec fn is_blank(name: [u8]) -> Bool {
+  every c in utf8_chars(name) { is_blank_char(c) }
+}
+
+// The concepts, and then each of the names that isn't blank or already there.
+pub spec fn with_names(concepts: [[u8]], names: [[u8]]) -> [[u8]] {
+  last = names.last() else return concepts
+  before = with_names(concepts, names[..names.size - 1])
+  if is_blank(last) or before.has(last.trim()) { before } else { before + [last.trim()] }
+}
+
 // Adds the concepts in an entry's value, which has commas between them, apart from any repeats.
 pub fn add_concepts(edit concepts: Set<Concept>, value: Str) {
+  claim concepts.keys() == with_names((old concepts).keys(), value.parts(','))
+
   for name in value.split(',') {
+    spec names = value.parts(',')
+    spec done = names.size - _rest.remaining().size
+
+    invariant 0 <= done and _rest.remaining() == names[done..]
+    invariant concepts.keys() == with_names((old concepts).keys(), names[..done])
+
     if not name.is_blank() { concepts.add(name.trim()) }
   }
 }

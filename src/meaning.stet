@@ -1,0 +1,57 @@
+// Says what a lesson file means, for the parser's claims. It takes the lines one at a time, and
+// unlike the parser it builds no tree and looks for no mistakes. None of this is built.
+import ./lesson { Heading, Lesson }
+import ./outline { CardFacts, Mark }
+import ./syntax { Entry, with_names }
+
+pub spec data Meaning { title: Text?, prior: List<List<u8>>, marks: List<Mark> }
+
+pub spec fn of_lesson(lesson: Lesson) -> Meaning {
+  Meaning { title: lesson.title, prior: lesson.prior, marks: outline.of_steps(lesson.steps) }
+}
+
+// Returns none if one of the lines can't be understood.
+pub spec fn of_lines(lines: [[u8]], prior: [[u8]]) -> Meaning? {
+  last = lines.last() else return Meaning { title: none, prior, marks: [] }
+  before = try of_lines(lines[..lines.size - 1], prior)
+  with_line(before, last.strip_suffix("\r") else last, lines.size)
+}
+
+pub spec fn with_line(before: Meaning, line: [u8], number: Int) -> Meaning? {
+  // A proof's lists and numbers have no limit, but real lines are within these.
+  if line.size > 1 << 48 or not Int.min_value() <= number <= Int.max_value() { return none }
+
+  entry = syntax.read_entry(line) catch _ { return none }
+  Entry { keyword, value } = entry else return before
+  heading = Heading { title: value, line: number }
+  match keyword {
+    :lesson => Meaning { ..before, title: value }
+    :prior => Meaning { ..before, prior: with_names(before.prior, value.parts(',')) }
+    :card => with_mark(before, :card(new_card(heading)))
+    :choice => with_mark(before, :choice(heading))
+    :option => with_mark(before, :option(heading))
+    :end => with_mark(before, :end)
+    :minutes | :needs | :teaches | :note => {
+      some(:card(card)) = before.marks.last() else return none
+      earlier = before.marks[..before.marks.size - 1]
+      Meaning { ..before, marks: earlier + [:card(with_detail(card, keyword, value))] }
+    }
+  }
+}
+
+pub spec fn with_mark(before: Meaning, mark: Mark) -> Meaning {
+  Meaning { ..before, marks: before.marks + [mark] }
+}
+
+pub spec fn new_card(heading: Heading) -> CardFacts {
+  CardFacts { heading, minutes: none, needs: [], teaches: [], notes: [] }
+}
+
+spec fn with_detail(card: CardFacts, keyword: syntax.Keyword, value: Str) -> CardFacts {
+  match keyword {
+    :minutes => CardFacts { ..card, minutes: value_of_digits(value, 10) }
+    :needs => CardFacts { ..card, needs: with_names(card.needs, value.parts(',')) }
+    :teaches => CardFacts { ..card, teaches: with_names(card.teaches, value.parts(',')) }
+    else => CardFacts { ..card, notes: card.notes + [value] }
+  }
+}
