@@ -57,12 +57,28 @@ pub fn with_figure(take rows: List<Text>, figure: Str, width: Int) -> List<Text>
 // Rows that belong on one page.
 pub type Block = List<Text>
 
+pub spec fn rows_of(blocks: [Block]) -> [Text] { blocks.flat_map(block => block) }
+
+// The text has each of the rows and its line end, in order.
+pub spec fn has_rows(text: [u8], rows: [Text]) -> Bool {
+  last = rows.last() else return true
+  any at in 0..=text.size {
+    has_rows(text[..at], rows[..rows.size - 1]) and text[at..].starts_with(last + "\n")
+  }
+}
+
 // Starts a new page for a block that doesn't fit. Only one that's taller than a page is split.
 fn paginate(blocks: [Block], height: Int) -> List<List<Text>> {
+  claim rows_of(result) == rows_of(blocks)
+
   var pages = List<List<Text>>(), page = List<Text>()
-  for block in blocks {
+  for at, block in blocks {
+    invariant rows_of(pages) + page == rows_of(blocks[..at])
+
     if block.size <= height < page.size + block.size { pages.push(replace(edit page, [])) }
-    for row in block {
+    for index, row in block {
+      invariant rows_of(pages) + page == rows_of(blocks[..at]) + block[..index]
+
       if page.size == height { pages.push(replace(edit page, [])) }
       page.push(row)
     }
@@ -74,16 +90,33 @@ fn paginate(blocks: [Block], height: Int) -> List<List<Text>> {
 
 // Each page after the first starts with a form feed and a line that has the title and its number.
 pub fn print_pages(title: Str, blocks: [Block]) -> Text {
+  claim has_rows(result, rows_of(blocks))
+
   pages = paginate(blocks, page_height - 1)
   var text = ""
   for index, page in pages {
+    invariant has_rows(text, rows_of(pages[..index]))
+
     if index > 0 {
       number = "  Page {index + 1} of {pages.size}"
       text.add("\u{c}{unicode.fit(title, page_width - number.size, "...")}{number}\n")
     }
 
-    for row in page { text.add("{row}\n") }
+    for at, row in page {
+      invariant has_rows(text, rows_of(pages[..index]) + page[..at])
+
+      proof one_more_row(text, rows_of(pages[..index]) + page[..at], row)
+      text.add("{row}\n")
+    }
   }
 
   text
+}
+
+proof fn one_more_row(text: [u8], rows: [Text], row: Text) {
+  require has_rows(text, rows)
+  claim has_rows(text + row + "\n", rows + [row])
+
+  prove (text + row + "\n")[..text.size] == text
+  prove (text + row + "\n")[text.size..].starts_with(row + "\n")
 }
