@@ -1,20 +1,68 @@
 // Lays a lesson out as a plan, with a box to tick for each card and each option.
 import ./gaps { SoundLesson }
 import ./lesson { Card, Choice, Lesson, Option, Step }
-import ./paper { Block, labeled, page_width, with_figure }
+import ./outline { Mark }
+import ./paper { Block, labeled, page_width, rows_of, with_figure }
 import ./timing { RunningTime }
+
+part proofs/plan
 
 // Deeper choices aren't indented any further, so that there's still room for their text. Their
 // numbers show where they start and end.
 const max_indents = 8
 
+// These are the rows of that card, of that choice's or option's heading, or of a choice's end.
+spec fn is_drawing(rows: [Text], mark: Mark) -> Bool {
+  any depth: Size {
+    match mark {
+      :card(facts) => any card: Card {
+        outline.facts_of(card) == facts
+          and rows == indented(card_rows(card, width_at(depth)), depth)
+      }
+      :choice(heading) => any choice: Choice {
+        choice.heading == heading and any number: Int {
+          rows == indented(choice_rows(number, choice, width_at(depth)), depth)
+        }
+      }
+      :option(heading) => any option: Option {
+        option.heading == heading and any name: Text {
+          rows == indented(option_rows(name, option, width_at(depth)), depth)
+        }
+      }
+      :end => any number: Int { rows == indented(end_rows(number), depth) }
+    }
+  }
+}
+
+// Each of the marks has rows of its own, and they're in the same order.
+spec fn shows(rows: [Text], marks: [Mark]) -> Bool {
+  last = marks.last() else return true
+  any end in 0..=rows.size {
+    any start in 0..=end {
+      shows(rows[..start], marks[..marks.size - 1]) and is_drawing(rows[start..end], last)
+    }
+  }
+}
+
+spec data Rows { all: List<Text> }
+
+// The text has rows that show the marks. There may be others between them, such as a page's header.
+spec fn is_plan_of(text: [u8], marks: [Mark]) -> Bool {
+  any rows: Rows { paper.has_rows(text, rows.all) and shows(rows.all, marks) }
+}
+
 // Taking a SoundLesson is what keeps a lesson that has a gap from being printed.
 pub fn render(sound: SoundLesson) -> Text {
+  // Every card, choice and option is there, in order.
+  claim is_plan_of(result, outline.of_steps(sound.lesson.steps))
+
   lesson = sound.lesson
   title = lesson.title else "Lesson plan"
   var layout = Layout { blocks: [overview(title, lesson)] }
   layout.add_steps(lesson.steps, depth: 0)
-  paper.print_pages(title, layout.blocks)
+  text = paper.print_pages(title, layout.blocks)
+  proof pages_show(text, rows_of(layout.blocks), layout.shown)
+  text
 }
 
 fn overview(title: Str, lesson: Lesson) -> List<Text> {
@@ -42,6 +90,10 @@ fn letters(index: Size) -> Text {
 // A line runs down the left of each choice that a row is inside.
 fn margin(depth: Size) -> Text { "|   ".repeat(min(depth, max_indents)) }
 
+fn indented(rows: [Text], depth: Size) -> List<Text> {
+  rows.map(row => "{(margin(depth) + row).trim_end()}")
+}
+
 fn width_at(depth: Size) -> Int { page_width - margin(depth).size }
 
 fn timed(label: Str, title: Str, time: RunningTime, width: Int) -> List<Text> {
@@ -62,6 +114,13 @@ fn card_rows(card: Card, width: Int) -> List<Text> {
   rows
 }
 
+fn choice_rows(number: Int, choice: Choice, width: Int) -> List<Text> {
+  title = "{choice.heading.title} (pick one)"
+  timed("CHOICE {number}: ", title, timing.of_choice(choice), width)
+}
+
+fn end_rows(number: Int) -> List<Text> { ["|", "END OF CHOICE {number}"] }
+
 // The option's first row branches off its choice's line, which carries on beside any others.
 fn option_rows(name: Str, option: Option, width: Int) -> List<Text> {
   time = timing.of_steps(option.steps)
@@ -78,42 +137,66 @@ type Layout {
   choice_count: Int = 0,
   // The last rows are a heading, which mustn't be left alone at the foot of a page.
   keeps_with_next: Bool = false,
+  shown: ProofOnly<List<Mark>> = proof_only([]),  // What the rows so far were drawn for.
 }
+  claim shows(rows_of(@blocks), @shown)
 
 fn Layout.start_block(edit self, spacer: Str, depth: Size) {
+  claim @shown == old @shown
+
   if not @keeps_with_next { @blocks.push([]) }
   @keeps_with_next = false
-  @add([spacer], depth)
+  add_rows(edit @blocks, indented([spacer], depth))
 }
 
-fn Layout.add(edit self, rows: [Text], depth: Size) {
-  for row in rows {
-    @blocks[@blocks.size - 1].push((margin(depth) + row).trim_end())
-  }
+fn add_rows(edit blocks: List<Block>, take rows: List<Text>) {
+  claim rows_of(blocks) == rows_of(old blocks) + old rows
+
+  blocks[blocks.size - 1].append(rows)
+}
+
+fn Layout.add(edit self, rows: [Text], depth: Size, mark: ProofOnly<Mark>) {
+  proved require is_drawing(indented(rows, depth), mark)
+  claim @shown == old @shown + [mark]
+
+  proof shows_next(rows_of(@blocks), @shown, indented(rows, depth), mark)
+  add_rows(edit @blocks, indented(rows, depth))
+  @shown = proof_only(@shown + [mark])
 }
 
 fn Layout.add_steps(edit self, steps: [Step], depth: Size) {
-  for step in steps {
+  claim @shown == old @shown + outline.of_steps(steps)
+
+  for at, step in steps {
+    invariant @shown == old @shown + outline.of_steps(steps[..at])
+
     @start_block("", depth)
     match step {
-      :card(card) => @add(card_rows(card, width_at(depth)), depth)
+      :card(card) => {
+        @add(card_rows(card, width_at(depth)), depth, proof_only(:card(outline.facts_of(card))))
+      }
       :choice(choice) => @add_choice(choice, depth)
     }
   }
 }
 
 fn Layout.add_choice(edit self, choice: Choice, depth: Size) {
+  claim @shown == old @shown + outline.of_step(:choice(choice))
+
   @choice_count += 1
   number = @choice_count
-  title = "{choice.heading.title} (pick one)"
-  @add(timed("CHOICE {number}: ", title, timing.of_choice(choice), width_at(depth)), depth)
+  @add(choice_rows(number, choice, width_at(depth)), depth, proof_only(:choice(choice.heading)))
   @keeps_with_next = true
   for index, option in choice.options {
+    invariant @shown
+      == old @shown + [:choice(choice.heading)] + outline.of_options(choice.options[..index])
+
     @start_block("|", depth)
-    @add(option_rows("{number}{letters(index)}", option, width_at(depth)), depth)
+    rows = option_rows("{number}{letters(index)}", option, width_at(depth))
+    @add(rows, depth, proof_only(:option(option.heading)))
     @keeps_with_next = not option.steps.is_empty()
     @add_steps(option.steps, depth + 1)
   }
 
-  @add(["|", "END OF CHOICE {number}"], depth)
+  @add(end_rows(number), depth, proof_only(:end))
 }
