@@ -33,7 +33,25 @@ claim before io.write_stdout(output) {
   }
 }
 
+// What's parsed is all that was read, with just the prior knowledge that the command line gave.
+claim before parser.parse(file, prior) {
+  (any io.Reader.read_all(_, _) returned contents { file == contents })
+    and any cli.read<Options>(_, _, _, _, _) returned options { prior == read_prior(options.prior) }
+}
+
 fn main() -> u8 {
+  // The lesson's verdict is always acted on, and the exit code says what it was.
+  claim after parser.parse(_, _) returned lesson { gaps.check(lesson) called }
+  claim after parser.parse(_, _) failed _ { report_mistakes called }
+  claim after gaps.check(_) returned :sound(_) { io.write_stdout called }
+  claim after gaps.check(_) returned :unsound(found) { report_gaps(found: found) called }
+  claim if io.write_stdout called {
+    result == if io.write_stdout returned _ { 0 } else { 3 }
+  }
+
+  claim if report_gaps called { result == 1 }
+  claim if report_mistakes called { result == 2 }
+
   options = cli.read<Options>("lessonplan") catch e { return cli.report(e) }
   prior = read_prior(options.prior) catch e {
     return cli.report(cli.invalid("lessonplan", "--prior: {system.unquoted_line(e.message())}"))
@@ -67,12 +85,20 @@ fn print_plan(sound: SoundLesson) -> u8 {
 }
 
 fn report_mistakes(file_name: Str, mistakes: [Mistake]) -> u8 {
+  claim every mistake in mistakes {
+    any io.print_error(text) returned _ { text == report.mistake(file_name, mistake) }
+  }
+
   for mistake in mistakes { io.print_error(report.mistake(file_name, mistake)) }
   io.print_error(report.conclusion(mistakes.size, "syntax error"))
   exit_bad_input
 }
 
 fn report_gaps(file_name: Str, found: [Gap], sources: report.Sources) -> u8 {
+  claim every gap in found {
+    any io.print_error(text) returned _ { text == report.gap(file_name, gap, sources) + "\n" }
+  }
+
   for gap in found { io.print_error(report.gap(file_name, gap, sources) + "\n") }
   io.print_error(report.conclusion(found.size, "gap"))
   exit_gaps
