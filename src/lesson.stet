@@ -23,8 +23,19 @@ pub type Step = card(Card) | choice(Choice)
 
 pub data Lesson { title: Text? = none, prior: List<Concept> = [], steps: List<Step> }
 
+spec fn is_among(steps: [Step], card: Card) -> Bool {
+  any step in steps {
+    match step {
+      :card(other) => other == card
+      :choice(choice) => any option in choice.options { is_among(option.steps, card) }
+    }
+  }
+}
+
 // Lists the cards of every option, in the order of the file.
 pub fn all_cards(steps: [Step]) -> List<Card> {
+  claim every card: Card { result.has(card) == is_among(steps, card) }
+
   steps.flat_map(step => match step {
     :card(card) => [card]
     :choice(choice) => choice.options.flat_map(option => all_cards(option.steps))

@@ -1,7 +1,7 @@
 // Words the reasons why a plan wasn't printed. Each starts with FILE:LINE, which editors can open.
 import unicode
 import ./gaps { Gap }
-import ./lesson { Concept, Heading, Lesson, all_cards }
+import ./lesson { Card, Concept, Heading, Lesson, all_cards }
 import ./parser { Mistake }
 
 pub fn mistake(file_name: Str, found: Mistake) -> Text {
@@ -33,10 +33,40 @@ pub type Sources {
   spellings: Map<Text, Concept>,       // What's taught or already known, by its name in lower case.
 }
 
+spec fn is_listed(sources: Map<Concept, List<Heading>>, concept: Concept, card: Heading) -> Bool {
+  sources.get(concept) is some(headings) and headings.has(card)
+}
+
+spec fn lists_sources(sources: Map<Concept, List<Heading>>, cards: [Card]) -> Bool {
+  every concept: Concept {
+    every heading: Heading {
+      is_listed(sources, concept, heading)
+        == any card in cards { card.heading == heading and card.teaches.has(concept) }
+    }
+  }
+}
+
 pub fn Sources.of(lesson: Lesson) -> Sources {
+  // A hint says "only", so it has to have every card that teaches the concept, and no other.
+  claim lists_sources(result.cards, all_cards(lesson.steps))
+
   var cards = Map<Concept, List<Heading>>()
-  for card in all_cards(lesson.steps) {
-    for concept in card.teaches { cards.get_or_insert(concept, []).push(card.heading) }
+  all = all_cards(lesson.steps)
+  for at, card in all {
+    invariant lists_sources(cards, all[..at])
+
+    spec before = cards
+    for index, concept in card.teaches {
+      invariant every other: Concept {
+        every heading: Heading {
+          is_listed(cards, other, heading)
+            == (is_listed(before, other, heading)
+              or (heading == card.heading and card.teaches[..index].has(other)))
+        }
+      }
+
+      cards.get_or_insert(concept, []).push(card.heading)
+    }
   }
 
   spellings = Map.of(cards.keys() + lesson.prior, concept => (unicode.name_key(concept), concept))
