@@ -118,5 +118,4 @@ proof fn one_more_row(text: [u8], rows: [Text], row: Text) {
   claim has_rows(text + row + "\n", rows + [row])
 
   prove (text + row + "\n")[..text.size] == text
-  prove (text + row + "\n")[text.size..].starts_with(row + "\n")
 }

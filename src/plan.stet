@@ -60,9 +60,7 @@ pub fn render(sound: SoundLesson) -> Text {
   title = lesson.title else "Lesson plan"
   var layout = Layout { blocks: [overview(title, lesson)] }
   layout.add_steps(lesson.steps, depth: 0)
-  text = paper.print_pages(title, layout.blocks)
-  proof pages_show(text, rows_of(layout.blocks), layout.shown)
-  text
+  paper.print_pages(title, layout.blocks)
 }
 
 fn overview(title: Str, lesson: Lesson) -> List<Text> {

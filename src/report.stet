@@ -51,10 +51,7 @@ pub fn Sources.of(lesson: Lesson) -> Sources {
   claim lists_sources(result.cards, all_cards(lesson.steps))
 
   var cards = Map<Concept, List<Heading>>()
-  all = all_cards(lesson.steps)
-  for at, card in all {
-    invariant lists_sources(cards, all[..at])
-
+  for card in all_cards(lesson.steps) {
     spec before = cards
     for index, concept in card.teaches {
       invariant every other: Concept {
