@@ -114,6 +114,12 @@ test "a concept that differs only in its capitals is suggested" with scenarios {
   })
 }
 
+test "so is one whose capitals have accents" with scenarios {
+  with_lesson("prior: \u{c9}tat\ncard: Quiz\nminutes: 5\nneeds: \u{e9}tat", () => {
+    expect run_command("in").stderr.contains("Did you mean \"\u{c9}tat\"?")
+  })
+}
+
 test "a misspelled keyword stops the plan, since it may hide a need" with scenarios {
   with_lesson("card: A\nminutes: 1\nneed: x\nend", () => {
     keywords = "lesson, prior, card, minutes, needs, teaches, note, choice, option, end"
@@ -173,7 +179,7 @@ test "--prior adds to the file's prior knowledge, and the plan lists it" with sc
 fn run_drawn(written: drawn.Drawn, also_known: [Concept]) -> (Lesson, CommandResult) {
   var lesson = Lesson { ..written.lesson, prior: copy also_known }
   for concept in written.lesson.prior { lesson.prior.push_unique(concept) }
-  arguments = shlex.join(["-", "--prior", also_known.join(",")])
+  arguments = "-" + also_known.map(concept => " --prior {shlex.quote(concept)}").join("")
   (lesson, run_command(arguments, input: written.file))
 }
 

@@ -95,6 +95,8 @@ test "mistakes in a card" {
 
 test "mistakes in a choice" {
   expect mistakes("choice: A\noption: B\noption: C") == [`1: this choice has no "end"`]
+  expect mistakes("choice: A\noption: B\nchoice: C")
+    == [`1: this choice has no "end"`, `3: this choice has no "end"`]
   expect mistakes("choice: A\noption: B\nend")
     == ["1: a choice needs at least two options, though one may be empty"]
   expect mistakes("choice: A\ncard: B\nminutes: 1\noption: C\noption: D\nend")
