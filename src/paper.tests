@@ -25,6 +25,7 @@ test "a figure ends at the right edge" {
 test "a block moves to the next page whole, unless no page could hold it" {
   expect paginate([["a", "b"], ["c"]], 3) == [["a", "b", "c"]]
   expect paginate([["a", "b"], ["c", "d"]], 3) == [["a", "b"], ["c", "d"]]
+  expect paginate([["a"], ["b", "c", "d"]], 3) == [["a"], ["b", "c", "d"]]
   expect paginate([["a"], ["b", "c", "d", "e"]], 3) == [["a", "b", "c"], ["d", "e"]]
 }
 

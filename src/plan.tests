@@ -1,5 +1,6 @@
 import unicode
 import ./parser
+import ./printed
 
 fn plan_for(file: Str) -> Text {
   :sound(sound) = gaps.check(parser.parse(file)) else panic("the test's lesson has a gap")
@@ -150,4 +151,26 @@ test "later pages are numbered, and no break parts a card's rows or a heading fr
       expect rows[0] == "Long".pad_end(61) + "Page {index + 1} of 3"
     }
   }
+}
+
+test "nothing is lost from long lists, or from a card that's taller than a page" {
+  names = List.filled_by(300, n => "idea {n}").join(", ")
+  card =
+    "card: {names}\nminutes: 1\nneeds: {names}\nteaches: {names}\n" + "note: {names}\n".repeat(9)
+  file = "lesson: {names}\nprior: {names}\nchoice: {names}\noption: {names}\n{card}option: B\nend"
+  plan = plan_for(file)
+  expect printed.read_plan(plan) == printed.expected_plan(parser.parse(file))
+  expect plan.split('\u{c}').any(page => page.lines().size == 58)
+}
+
+test "a page may break after an empty option, so that the next one's card stays whole" {
+  file = "choice: A\n" + "option: B\n".repeat(each(20..30)) + "option: C\ncard: D\nminutes: 1\n"
+  pages = plan_for(file + "note: E\n".repeat(9) + "end").split('\u{c}').list()
+  expect pages.any(page => page.contains("[ ] D") and page.count("Note:") == 9)
+}
+
+test "the plan stops indenting after 8 levels" {
+  file = "choice: A\noption: B\noption: C\n".repeat(11) + "end\n".repeat(11)
+  choices = printed.read_plan(plan_for(file)).filter(item => item.text.starts_with("CHOICE"))
+  expect choices.map(item => item.depth) == [0, 1, 2, 3, 4, 5, 6, 7, 8, 8, 8]
 }
