@@ -30,6 +30,23 @@ pub fn draw(seed: u64) -> Drawn {
   Drawn { file, lesson }
 }
 
+// For a test that walks every path, whatever its seed. A few seeds give far too many to walk.
+pub fn draw_walkable(seed: u64) -> Drawn {
+  written = draw(seed)
+  if path_count(written.lesson.steps) <= 5000 { written } else { draw_walkable(seed +% 1) }
+}
+
+fn path_count(steps: [Step]) -> Int {
+  var count = 1
+  for step in steps {
+    if step is :choice(choice) {
+      count *= choice.options.sum(option => path_count(option.steps))
+    }
+  }
+
+  count
+}
+
 fn Typist.steps(edit self, count: Int, depth: Int) -> List<Step> {
   var steps = List<Step>()
   for _ in 0..count {

@@ -185,7 +185,7 @@ fn run_drawn(written: drawn.Drawn, also_known: [Concept]) -> (Lesson, CommandRes
 
 test "a lesson's text leads to its whole plan, once its gaps are prior knowledge" (seed: u64)
     with scenarios {
-  written = drawn.draw(seed)
+  written = drawn.draw_walkable(seed)
   missing = Set.of(model.gaps_by_trying(written.lesson).map(gap => gap.need.concept)).keys()
   with_lesson("", () => {
     (lesson, outcome) = run_drawn(written, missing)
@@ -197,7 +197,8 @@ test "a lesson's text leads to its whole plan, once its gaps are prior knowledge
 test "a lesson's text leads to a rejection with each of its gaps, if it has any" (seed: u64)
     with scenarios {
   with_lesson("", () => {
-    (lesson, outcome) = run_drawn(drawn.draw(seed), if seed % 3 == 0 { ["mass"] } else { [] })
+    (lesson, outcome) =
+      run_drawn(drawn.draw_walkable(seed), if seed % 3 == 0 { ["mass"] } else { [] })
     if model.gaps_by_trying(lesson).is_empty() {
       expect outcome.exit_code == 0 and outcome.stderr == ""
       expect printed.read_plan(outcome.stdout) == printed.expected_plan(lesson)
