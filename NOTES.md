@@ -18,8 +18,10 @@
 6. Dozens of choices are checked promptly, though they make trillions of paths.
 
 ## Other rules
-- All syntax errors are reported in one run, and gaps aren't looked for until there are none.
+- All syntax errors are reported in one run, and gaps aren't looked for until there are none. But once
+  a card has a line that can't be read, its missing or repeated `minutes:` waits for the next run.
 - A gap is reported once for each card and concept, in the file's order, with one way to expose it.
+  Its hint names every card that teaches the concept, in the file's order.
 - Runs of spaces, and whether an accent was typed as one character or two, don't matter in a name.
   A concept's name can't have a comma. A blank or repeated name in a list is dropped.
 - A file has to be UTF-8, with LF or CR LF line ends. Control characters other than tabs, and marks
