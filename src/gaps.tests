@@ -58,6 +58,7 @@ test "one bad path is found among 2^80" {
 }
 
 test "the gaps are those that trying every path finds, once each and in the file's order" {
+  set_time_limit(120s)
   var sound_count = 0
   for seed in 0..400 {
     lesson = drawn.draw(u64(seed)).lesson

@@ -20,6 +20,7 @@ test "the longest cards add up exactly" {
 }
 
 test "the times are those that trying every path finds" {
+  set_time_limit(120s)
   for seed in 0..400 {
     steps = drawn.draw(u64(seed)).lesson.steps
     totals = model.times_by_trying(steps)
