@@ -175,6 +175,27 @@ test "--prior adds to the file's prior knowledge, and the plan lists it" with sc
   })
 }
 
+test "a number's comma can't pass one concept off as another" with scenarios {
+  lesson = """
+    card: Counting
+      minutes: 10
+      teaches: numbers to 1,000
+    card: Populations
+      minutes: 10
+      needs: numbers to 1,000,000
+    """
+  with_lesson(lesson, () => {
+    advice = "a name can't have a comma; write 1000 for 1,000, or put a space between two names"
+    stderr = """
+      in:3: {advice}
+      in:6: {advice}
+      No plan was printed: the lesson has 2 syntax errors.
+
+      """
+    expect run_command("in") == CommandResult { exit_code: 2, stderr }
+  })
+}
+
 // Runs a drawn lesson for a class that also knows the concepts in `also_known`.
 fn run_drawn(written: drawn.Drawn, also_known: [Concept]) -> (Lesson, CommandResult) {
   var lesson = Lesson { ..written.lesson, prior: copy also_known }
