@@ -57,8 +57,17 @@ pub spec fn with_names(concepts: [[u8]], names: [[u8]]) -> [[u8]] {
   if is_blank(last) or before.has(last.trim()) { before } else { before + [last.trim()] }
 }
 
+// Splitting the list at its commas cuts no number in two.
+spec fn keeps_numbers_whole(list: [u8]) -> Bool {
+  every at in 1..list.size - 1 {
+    not (list[at - 1].is_digit() and list[at] == ',' and list[at + 1].is_digit())
+  }
+}
+
 // Adds the concepts in an entry's value, which has commas between them, apart from any repeats.
 pub fn add_concepts(edit concepts: Set<Concept>, value: Str) {
+  // Otherwise "up to 1,000" and "up to 1,000,000" would become the same two concepts.
+  proved require keeps_numbers_whole(value)
   claim concepts.keys() == with_names((old concepts).keys(), value.parts(','))
 
   for name in value.split(',') {
