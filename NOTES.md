@@ -23,7 +23,9 @@
 - A gap is reported once for each card and concept, in the file's order, with one way to expose it.
   Its hint names every card that teaches the concept, in the file's order.
 - Runs of spaces, and whether an accent was typed as one character or two, don't matter in a name.
-  A concept's name can't have a comma. A blank or repeated name in a list is dropped.
+  A blank or repeated name in a list is dropped.
+- A concept's name can't have a comma. In a list of concepts, one between two digits, as in `1,000`,
+  is a syntax error, and any other ends a name.
 - A file has to be UTF-8, with LF or CR LF line ends. Control characters other than tabs, and marks
   that change the direction of text, are syntax errors, even in a comment.
 - A card takes from 0 to 4,294,967,295 minutes.

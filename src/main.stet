@@ -72,7 +72,12 @@ fn main() -> u8 {
 // Reads each argument as if it were the value of a `prior:` line.
 fn read_prior(arguments: [Text]) -> List<Concept> {
   var concepts = Set<Concept>()
-  for argument in arguments { syntax.add_concepts(edit concepts, syntax.tidy(argument)) }
+  for argument in arguments {
+    list = syntax.tidy(argument)
+    syntax.check_commas(list)
+    syntax.add_concepts(edit concepts, list)
+  }
+
   concepts.keys()
 }
 

@@ -193,6 +193,8 @@ test "a number's comma can't pass one concept off as another" with scenarios {
 
       """
     expect run_command("in") == CommandResult { exit_code: 2, stderr }
+    expect run_command("in --prior 'numbers to 1,000'")
+      == CommandResult { exit_code: 2, stderr: "lessonplan: --prior: {advice} (see --help)\n" }
   })
 }
 

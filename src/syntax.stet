@@ -7,7 +7,12 @@ pub type Keyword = lesson | prior | card | minutes | needs | teaches | note | ch
 // A line such as `needs: mass, volume`.
 pub data Entry { keyword: Keyword, value: Text }
 
-pub type LineError = not_utf8 | control_character(Char) | unknown_keyword(Text) | no_keyword
+pub type LineError =
+  | not_utf8
+  | control_character(Char)
+  | unknown_keyword(Text)
+  | no_keyword
+  | comma_in_number
 
 pub fn LineError.message(self) -> Text {
   keywords = Keyword.all.map(keyword => keyword.name).join(", ")
@@ -16,6 +21,8 @@ pub fn LineError.message(self) -> Text {
     :control_character(c) => "remove the control character U+{Int(c).hex(4).upper_ascii()}"
     :unknown_keyword(word) => "\"{word}\" isn't a keyword; use one of {keywords}"
     :no_keyword => "expected a keyword and a colon, as in \"card: Warm-up\""
+    :comma_in_number =>
+      "a name can't have a comma; write 1000 for 1,000, or put a space between two names"
   }
 }
 
@@ -43,7 +50,9 @@ pub fn read_entry(line: [u8]) -> Entry? {
   (before, some(after)) = text.cut(':') else fail LineError.no_keyword
   word = before.trim()
   keyword = Keyword.from_name(word.lower_ascii()) else fail LineError.unknown_keyword(word)
-  Entry { keyword, value: after.trim() }
+  value = after.trim()
+  if keyword is :prior | :needs | :teaches { check_commas(value) }
+  Entry { keyword, value }
 }
 
 spec fn is_blank(name: [u8]) -> Bool {
@@ -61,6 +70,17 @@ pub spec fn with_names(concepts: [[u8]], names: [[u8]]) -> [[u8]] {
 spec fn keeps_numbers_whole(list: [u8]) -> Bool {
   every at in 1..list.size - 1 {
     not (list[at - 1].is_digit() and list[at] == ',' and list[at + 1].is_digit())
+  }
+}
+
+// Refuses a list of concepts that has a comma between two digits, which may be part of a name.
+pub fn check_commas(list: [u8]) {
+  claim succeeds == keeps_numbers_whole(list)
+
+  for at in 1..list.size - 1 {
+    if list[at] == ',' and list[at - 1].is_digit() and list[at + 1].is_digit() {
+      fail LineError.comma_in_number
+    }
   }
 }
 

@@ -39,6 +39,15 @@ test "a mark that changes the direction of text is refused, even in a comment" {
   expect read_entry("{each("#", "needs:")} a{mark}b") fails :control_character(_)
 }
 
+test "a comma between two digits is refused in a list of concepts, and only there" {
+  keyword = each("prior", "needs", "teaches")
+  expect read_entry("{keyword}: {each("1,5", "mass, up to 1,000")}") fails :comma_in_number
+
+  list = each("unit 1, 2D shapes", "H2,O2", "mass,3D", ",1,")
+  expect read_entry("{keyword}: {list}")?.value == list
+  expect read_entry("{each("lesson", "card", "note", "choice", "option")}: 1,000")?.value == "1,000"
+}
+
 test "concepts are split at commas, and repeats and blanks are dropped" {
   var concepts = Set<Concept>()
   add_concepts(edit concepts, "mass, unit rate ,, mass,Mass,")
