@@ -85,6 +85,10 @@ quiz idea >> lesson
 expect_exit 1
 expect_count err 1000 'pick "Deeper"'
 
+{ nested 1000; for n in $(seq 100); do quiz idea; done; } > lesson
+expect_exit 1
+expect_count err 100000 'pick "Deeper"'
+
 for is_middle in 0 1; do
   nested_early 200 $is_middle > lesson
   expect_exit 0
