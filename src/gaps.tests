@@ -1,3 +1,4 @@
+import sim
 import ./drawn
 import ./model
 import ./parser
@@ -71,4 +72,41 @@ test "the gaps are those that trying every path finds, once each and in the file
   }
 
   expect 100 <= sound_count <= 300  // Both verdicts were tried.
+}
+
+// What may be beside an inner choice.
+type Filler = nothing | teacher | gap | choice
+
+fn Filler.steps(self) -> Text {
+  match self {
+    :nothing => ""
+    :teacher => teaching("a")
+    :gap => needing("b")
+    :choice => either("Yes", teaching("a"), "No", "")
+  }
+}
+
+// A choice that has an inner one in its first, middle or last option.
+data Level { before: Filler, after: Filler, other_option: Filler, position: u8 }
+
+fn Level.around(self, inner: Str) -> Text {
+  var options = List.filled(3, "option: Other\n{@other_option.steps()}")
+  options[@position % 3] = "option: Deeper\n{@before.steps()}{inner}{@after.steps()}"
+  "choice: Level\n{options.join("")}end\n"
+}
+
+// Bytes that are allocated stand in for time, since they're the same on every machine.
+test "a gap takes no more work than a pass over the lesson, however its choices nest" (
+  first: Level,
+  others: List<Level>,
+) {
+  levels = [first] + others
+  var file = ""
+  for depth in 0..60 { file = levels[depth % levels.size].around(file) }
+  file.add(needing("a, b"))
+
+  lesson = parser.parse(file)
+  var gap_count = 0
+  work = sim.bytes_allocated(() => { gap_count = gaps_in(lesson).size })
+  expect work <= 500 * file.lines().size * gap_count
 }
