@@ -84,8 +84,8 @@ What's in the right-hand column is only tested, and so are these:
 - The words and lines of syntax errors, and that all of them are reported.
 - Wrapping, the size of a page, and where pages break.
 - Speed. The check doesn't list the paths, so 100 choices take a few milliseconds. test/large.sh tries
-  20,000 in a row, 1,000 inside one another, and one with 20,000 options. A gap after choices that nest
-  1,000 deep takes a few seconds.
+  20,000 in a row, 1,000 inside one another, and one with 20,000 options. Each gap takes one more pass
+  over the lesson, so 20,000 gaps among as many cards take a few seconds.
 
 Besides their examples, the tests draw random lessons and type each one out, without the parser's help
 (src/drawn.tests). They run the command on that text, and compare the whole plan or rejection with what

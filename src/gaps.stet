@@ -79,9 +79,10 @@ pub fn check(lesson: Lesson) -> Verdict {
 
     if prior.has(need.concept) { continue }
 
-    // This means that route_to finds a route, so the panic can't happen.
+    // This means that the walk gets to the card, so the panic can't happen.
     prove can_expose(lesson.steps, need)
-    picks = route_to(lesson.steps, need) else panic("an unmet need has a route to it")
+    var picks = List<Pick>()
+    :card = walk(lesson.steps, need, edit picks) else panic("an unmet need has a route to it")
     proof gap_is_harmful(lesson, need, picks)
     gaps.push(Gap { need, picks })
   }
@@ -156,91 +157,83 @@ fn summarize_choice(choice: Choice) -> Summary {
   summary
 }
 
-// Returns picks that lead to the need's card without teaching its concept, if there are any.
-fn route_to(steps: [Step], need: Need) -> List<Pick>? {
-  claim if result is some(route) {
-    exposes(steps, route, need)
-  } else {
-    not can_expose(steps, need)
-  }
+// How far a teacher can get through some steps without teaching a need's concept.
+type Reach =
+  | card  // to the need's card
+  | end   // not to that card, but past the last step
+  | neither
 
-  var picks = List<Pick>()
+// The route gets that far, and no other does better.
+spec fn reaches(steps: [Step], route: [Pick], need: Need, reach: Reach) -> Bool {
+  match reach {
+    :card => exposes(steps, route, need)
+    :end => avoids(steps, route, need.concept) and not can_expose(steps, need)
+    :neither => always_teach(steps, need.concept) and not can_expose(steps, need)
+  }
+}
+
+// Adds the picks that get that far. It visits each step at most once, and all the levels of a
+// lesson share one list, so the work doesn't grow with how deeply its choices nest.
+fn walk(steps: [Step], need: Need, edit picks: List<Pick>) -> Reach {
+  spec start = (old picks).size
+  claim picks.starts_with(old picks) and reaches(steps, picks[start..], need, result)
+
   for at, step in steps {
-    // The picks so far get here without teaching the concept, and no earlier step exposes the need.
-    invariant avoids(steps[..at], picks, need.concept) and not can_expose(steps[..at], need)
+    invariant picks.starts_with(old picks) and reaches(steps[..at], picks[start..], need, :end)
 
-    if route_into(step, need) is some(rest) {
-      proof exposes_at(steps, at, picks, rest, need)
-      return picks + rest
+    spec before = picks
+    reach = match step {
+      :card(card) => walk_card(card, need)
+      :choice(choice) => walk_choice(choice, need, edit picks)
     }
 
-    past = try route_past(step, need.concept)
-    proof avoids_one_more(steps, at, picks, past, need.concept)
-    picks.append(past)
-  }
-
-  none
-}
-
-fn route_into(step: Step, need: Need) -> List<Pick>? {
-  claim if result is some(route) {
-    exposes([step], route, need)
-  } else {
-    not step_exposes(step, need)
-  }
-
-  match step {
-    :card(card) => if card.heading == need.card and card.needs.has(need.concept) { return [] }
-    :choice(choice) => for index, option in choice.options {
-      if route_to(option.steps, need) is some(rest) { return starting_with(choice, index, rest) }
+    prove reaches([step], picks[before.size..], need, reach)
+    prove picks[start..] == before[start..] + picks[before.size..]
+    proof if reach is :card {
+      exposes_at(steps, at, before[start..], picks[before.size..], need)
     }
+
+    if reach is not :end { return reach }
+    proof avoids_one_more(steps, at, before[start..], picks[before.size..], need.concept)
   }
 
-  none
+  :end
 }
 
-// Returns picks that lead all the way through the steps without teaching the concept, if there are
-// any.
-fn route_through(steps: [Step], concept: Concept) -> List<Pick>? {
-  claim if result is some(route) {
-    avoids(steps, route, concept)
-  } else {
-    always_teach(steps, concept)
-  }
+fn walk_card(card: Card, need: Need) -> Reach {
+  claim reaches([:card(card)], [], need, result)
 
-  var picks = List<Pick>()
-  for at, step in steps {
-    past = try route_past(step, concept)
-    proof avoids_one_more(steps, at, picks, past, concept)
-    picks.append(past)
-  }
-
-  picks
+  if card.heading == need.card and card.needs.has(need.concept) { return :card }
+  if card.teaches.has(need.concept) { :neither } else { :end }
 }
 
-fn route_past(step: Step, concept: Concept) -> List<Pick>? {
-  claim if result is some(route) {
-    avoids([step], route, concept)
-  } else {
-    step_teaches(step, concept)
-  }
+// Picks the option that leads to the card, or else the first that needn't teach the concept.
+fn walk_choice(choice: Choice, need: Need, edit picks: List<Pick>) -> Reach {
+  claim picks.starts_with(old picks)
+  claim reaches([:choice(choice)], picks[(old picks).size..], need, result)
 
-  match step {
-    :card(card) => if not card.teaches.has(concept) { return [] }
-    :choice(choice) => for index, option in choice.options {
-      if route_through(option.steps, concept) is some(rest) {
-        return starting_with(choice, index, rest)
-      }
+  start = picks.size
+  for index, option in choice.options {
+    invariant picks.starts_with(old picks)
+    invariant every i in 0..index { not can_expose(choice.options[i].steps, need) }
+    invariant if picks.size > start {
+      avoids([:choice(choice)], picks[start..], need.concept)
+    } else {
+      every i in 0..index { always_teach(choice.options[i].steps, need.concept) }
     }
+
+    // Any picks from `start` to `kept` lead through an earlier option.
+    kept = picks.size
+    picks.push(Pick { choice: choice.heading, option: option.heading, index })
+    reach = walk(option.steps, need, edit picks)
+    proof picked_option(choice, picks[kept..], need, reach)
+    if reach is :card {
+      picks.remove_range(start, kept)
+      return :card
+    }
+
+    if reach is :neither or kept > start { picks.truncate(kept) }
   }
 
-  none
-}
-
-fn starting_with(choice: Choice, index: Size, rest: [Pick]) -> List<Pick> {
-  require index < choice.options.size
-  claim result.size > 0 and is_offered(choice, result[0]) and result[0].index == index
-  claim result[1..] == rest
-
-  [Pick { choice: choice.heading, option: choice.options[index].heading, index }] + rest
+  if picks.size > start { :end } else { :neither }
 }
