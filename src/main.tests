@@ -175,6 +175,14 @@ test "--prior adds to the file's prior knowledge, and the plan lists it" with sc
   })
 }
 
+test "a --prior that isn't UTF-8 is refused for that reason" with scenarios {
+  with_lesson(example, () => {
+    latin_1 = system.decode_file_name(['c', 'a', 'f', 0xe9])
+    stderr = "lessonplan: --prior: this isn't UTF-8; convert it to that encoding (see --help)\n"
+    expect run_command("in --prior {latin_1}") == CommandResult { exit_code: 2, stderr }
+  })
+}
+
 test "a number's comma can't pass one concept off as another" with scenarios {
   lesson = """
     card: Counting
