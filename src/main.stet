@@ -54,7 +54,13 @@ fn main() -> u8 {
 
   options = cli.read<Options>("lessonplan") catch e { return cli.report(e) }
   prior = read_prior(options.prior) catch e {
-    return cli.report(cli.invalid("lessonplan", "--prior: {system.unquoted_line(e.message())}"))
+    reason = if e is :not_utf8 {
+      "this isn't UTF-8; convert it to that encoding"
+    } else {
+      e.message()
+    }
+
+    return cli.report(cli.invalid("lessonplan", "--prior: {system.unquoted_line(reason)}"))
   }
 
   file = io.reader_or_stdin(options.file.path()).read_all() catch e {
@@ -73,7 +79,7 @@ fn main() -> u8 {
 fn read_prior(arguments: [Text]) -> List<Concept> {
   var concepts = Set<Concept>()
   for argument in arguments {
-    list = syntax.tidy(argument)
+    list = syntax.tidy(system.raw_name_bytes(argument))
     syntax.check_commas(list)
     syntax.add_concepts(edit concepts, list)
   }
