@@ -1,5 +1,5 @@
 // Says what a lesson file means, for the parser's claims. It takes the lines one at a time, and
-// unlike the parser it builds no tree and looks for no mistakes. None of this is built.
+// unlike the parser it builds no tree and words no mistakes. None of this is built.
 import ./lesson { Heading, Lesson }
 import ./outline { CardFacts, Mark }
 import ./syntax { Entry, with_names }
@@ -23,6 +23,8 @@ pub spec fn with_line(before: Meaning, line: [u8], number: Int) -> Meaning? {
 
   entry = syntax.read_entry(line) catch _ { return none }
   Entry { keyword, value } = entry else return before
+  if is_misleading(before, keyword, value) { return none }
+
   heading = Heading { title: value, line: number }
   match keyword {
     :lesson => Meaning { ..before, title: value }
@@ -36,6 +38,18 @@ pub spec fn with_line(before: Meaning, line: [u8], number: Int) -> Meaning? {
       earlier = before.marks[..before.marks.size - 1]
       Meaning { ..before, marks: earlier + [:card(with_detail(card, keyword, value))] }
     }
+  }
+}
+
+// Accepting this line would lose something that was written, or would let every path count on what
+// seems to be known only in one option or from one card on.
+spec fn is_misleading(before: Meaning, keyword: syntax.Keyword, value: Str) -> Bool {
+  match keyword {
+    :prior => before.marks.size > 0
+    :lesson => before.title is not none
+    :minutes => before.marks.last() is some(:card(card)) and card.minutes is not none
+    :end => value.size > 0
+    else => false
   }
 }
 

@@ -226,12 +226,17 @@ fn Parser.open_option(edit self, title: Str) {
 
   @close_card()
   heading = @heading("option", title)
+  spec before = @choices
   edit choice = @choices.last() else return @report("\"option:\" has to be inside a choice")
   choice.options.push(Option { heading, steps: [] })
+
+  // Without this step, the proof takes a long search.
+  prove choice_marks(@choices) == choice_marks(before) + [:option(Heading { title, line: @line })]
 }
 
 fn Parser.close_choice(edit self, value: Str) {
   claim @has_added(old self, :end)
+  claim if @is_clean() { value.is_empty() }
 
   @close_card()
   if not value.is_empty() { @report("\"end\" has to be alone on its line") }
