@@ -52,6 +52,9 @@ fn main() -> u8 {
   claim if report_gaps called { result == 1 }
   claim if report_mistakes called { result == 2 }
 
+  // A script can trust exit code 0: the plan was written, or else cli answered --help.
+  claim if result == 0 { io.write_stdout returned _ or cli.report returned 0 }
+
   options = cli.read<Options>("lessonplan") catch e { return cli.report(e) }
   prior = read_prior(options.prior) catch e {
     reason = if e is :not_utf8 {
