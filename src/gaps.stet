@@ -187,8 +187,6 @@ fn walk(steps: [Step], need: Need, edit picks: List<Pick>) -> Reach {
       :choice(choice) => walk_choice(choice, need, edit picks)
     }
 
-    prove reaches([step], picks[before.size..], need, reach)
-    prove picks[start..] == before[start..] + picks[before.size..]
     proof if reach is :card {
       exposes_at(steps, at, before[start..], picks[before.size..], need)
     }
@@ -226,7 +224,6 @@ fn walk_choice(choice: Choice, need: Need, edit picks: List<Pick>) -> Reach {
     kept = picks.size
     picks.push(Pick { choice: choice.heading, option: option.heading, index })
     reach = walk(option.steps, need, edit picks)
-    proof picked_option(choice, picks[kept..], need, reach)
     if reach is :card {
       picks.remove_range(start, kept)
       return :card

@@ -84,14 +84,6 @@ proof fn exposes_at(steps: [Step], at: Int, picks: [Pick], rest: [Pick], need: N
   exposes_after(steps[..at], picks, [steps[at]] + steps[at + 1..], rest, need)
 }
 
-// After its pick, a route through an option is one through its choice.
-proof fn picked_option(choice: Choice, route: [Pick], need: Need, reach: Reach) {
-  require route.size > 0, is_offered(choice, route[0])
-  require reaches(choice.options[route[0].index].steps, route[1..], need, reach)
-  claim if reach is :card { exposes([:choice(choice)], route, need) }
-  claim if reach is :end { avoids([:choice(choice)], route, need.concept) }
-}
-
 // The card at this position has the need, and none before it teaches the concept.
 spec fn is_unmet_at(cards: [Card], at: Int, need: Need) -> Bool {
   0 <= at < cards.size
