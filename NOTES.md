@@ -5,6 +5,16 @@
   and `Co` are, and taking two concepts for one could print a plan that has a gap.
 - **May a card need what it teaches itself?** Not unless it's already known: a need is what students
   know when the card starts.
+- **Are names that only look alike one concept?** They're two here if one has a curly apostrophe, a
+  soft hyphen or a zero-width space, as pasted text may. The lesson is then rejected with "No card
+  teaches it", though one seems to. The hint could point these out, as it does for capitals.
+- **Should a comma in brackets, or a `#` after a value, be refused?** Neither is special here. So
+  `f(x, y)` is two concepts, and teaching it and `g(a, b)` meets a need for `f(x, b)`. And
+  `prior: a # not b, c` declares `c`. Refusing them would also refuse `[0, 1), sets` and `lab #2`,
+  unless the rule were a finer one.
+- **Should one mistyped line give just one error?** Here, `choice A` with no colon also gets errors for
+  its options and its `end`, which go away when it's mended. Guessing what a line meant would avoid
+  those, and the wait for `minutes:` below, but could guess wrong.
 
 ## Rules that must always hold
 1. If my plan prints, then whichever options I pick, my students are never asked to use a concept

@@ -69,19 +69,19 @@ Proved, for every input:
 
 | What's proved | Where the proof stops |
 |-|-|
-| If a file is accepted, every line was understood, and the lesson holds just what the lines say: each card, choice and option in its place and with its line number, and each card's minutes, needs, taught concepts and notes. Only blank lines and comments are skipped (src/parser.stet, src/meaning.stet). | It takes as given how one line is tidied and split into a keyword and a value. It doesn't say that a correct file is accepted. |
+| If a file is accepted, every line was understood, and the lesson holds just what the lines say: each card, choice and option in its place and with its line number, and each card's minutes, needs, taught concepts and notes. Only blank lines and comments are skipped. No card has two lengths, no `prior:` comes after a card or a choice, and no list of concepts has a comma between two digits (src/parser.stet, src/meaning.stet, src/syntax.stet). | It takes as given how one line is tidied and split into a keyword and a value. It doesn't say that a correct file is accepted. |
 | A plan is printed only if, whichever options are picked, each concept that a card needs is prior knowledge or was taught by an earlier card on that path (src/gaps.stet, src/main.stet). | It takes as given the bytes that were read, and how `--prior` is split into concepts. |
 | The check finds every gap, and only real ones. A gap's choices lead from the start of the lesson to its card, and nothing on the way teaches the concept. The check never loops forever (src/gaps.stet). | It doesn't say that each gap is listed just once, or in what order. |
-| A parsed lesson with no gap has its plan written, with exit code 0, or 3 if the write fails. One with gaps has a message printed for each, with exit code 1. A file that the parser refuses gives exit code 2 (src/main.stet). | It doesn't cover the words of a message. |
+| A parsed lesson with no gap has its plan written, with exit code 0, or 3 if the write fails. One with gaps has a message printed for each, with exit code 1. A file that the parser refuses gives exit code 2. Once the command line is accepted, the code is 0 only if the plan was written (src/main.stet). | It doesn't cover the words of a message. |
 | The cards that are looked up for a hint are all those that teach the concept, and no others (src/report.stet). | It doesn't cover putting them in the sentence. |
 | No path is quicker than the shortest time that's worked out, or slower than the longest, and some path takes each (src/timing.stet). | It doesn't cover putting the times on the page. |
-| The plan has the rows of every card, choice and option, in order, and breaking it into pages loses none of them (src/plan.stet, src/paper.stet). | It doesn't cover what one card's or heading's rows say, their numbers or their indent, and it doesn't rule out extra rows. |
+| Every card, choice and option is drawn, in order, and breaking the plan into pages loses none of the rows (src/plan.stet, src/paper.stet). | It doesn't cover the drawing itself: what a card's or a heading's rows say, their numbers, their indent, or even that there are any. It doesn't rule out extra rows. |
 
 The proofs are about runs that finish. They don't rule out running out of memory or stack, or a total
 of minutes that overflows 64 bits. Overflow is checked at run time, and stops the program.
 
 What's in the right-hand column is only tested, and so are these:
-- The words and lines of syntax errors, and that all of them are reported.
+- The words and lines of syntax errors, and how many are reported in one run.
 - Wrapping, the size of a page, and where pages break.
 - Speed. The check doesn't list the paths, so 100 choices take a few milliseconds. test/large.sh tries
   20,000 in a row, 1,000 inside one another, and one with 20,000 options. Each gap takes one more pass
