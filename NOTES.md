@@ -1,10 +1,6 @@
 # Notes
 
 ## Open questions
-- **Are `Density` and `density` one concept?** SPEC.md doesn't say. They're two here, because `CO`
-  and `Co` are, and taking two concepts for one could print a plan that has a gap.
-- **May a card need what it teaches itself?** Not unless it's already known: a need is what students
-  know when the card starts.
 - **Are names that only look alike one concept?** They're two here if one has a curly apostrophe, a
   soft hyphen or a zero-width space, as pasted text may. The lesson is then rejected with "No card
   teaches it", though one seems to. The hint could point these out, as it does for capitals.
@@ -12,9 +8,6 @@
   `f(x, y)` is two concepts, and teaching it and `g(a, b)` meets a need for `f(x, b)`. And
   `prior: a # not b, c` declares `c`. Refusing them would also refuse `[0, 1), sets` and `lab #2`,
   unless the rule were a finer one.
-- **Should one mistyped line give just one error?** Here, `choice A` with no colon also gets errors for
-  its options and its `end`, which go away when it's mended. Guessing what a line meant would avoid
-  those, and the wait for `minutes:` below, but could guess wrong.
 
 ## Rules that must always hold
 1. If my plan prints, then whichever options I pick, my students are never asked to use a concept
@@ -28,12 +21,15 @@
 6. Dozens of choices are checked promptly, though they make trillions of paths.
 
 ## Other rules
+- A card can't meet its own need: a need is what students know when the card starts.
 - All syntax errors are reported in one run, and gaps aren't looked for until there are none. But once
   a card has a line that can't be read, its missing or repeated `minutes:` waits for the next run.
+- One mistyped line may bring further errors. `choice A` with no colon also gets errors for its
+  options and its `end`, which go away when it's mended.
 - A gap is reported once for each card and concept, in the file's order, with one way to expose it.
   Its hint names every card that teaches the concept, in the file's order.
-- Runs of spaces, and whether an accent was typed as one character or two, don't matter in a name.
-  A blank or repeated name in a list is dropped.
+- Capitals matter in a name, so `CO` and `Co` are two concepts. Runs of spaces, and whether an accent
+  was typed as one character or two, don't. A blank or repeated name in a list is dropped.
 - A concept's name can't have a comma. In a list of concepts, one between two digits, as in `1,000`,
   is a syntax error, and any other ends a name.
 - A file has to be UTF-8, with LF or CR LF line ends. Control characters other than tabs, and marks
