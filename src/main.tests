@@ -206,6 +206,22 @@ test "a number's comma can't pass one concept off as another" with scenarios {
   })
 }
 
+test "a remark after a list doesn't become prior knowledge" with scenarios {
+  lesson = """
+    prior: mass # not yet: volume, density
+    card: Sink or float
+      minutes: 10
+      needs: density
+    """
+  with_lesson(lesson, () => {
+    advice = "a comment needs a line of its own; a list of concepts can't have one"
+    stderr = "in:1: {advice}\nNo plan was printed: the lesson has 1 syntax error.\n"
+    expect run_command("in") == CommandResult { exit_code: 2, stderr }
+    expect run_command("in --prior 'mass # not yet: volume, density'")
+      == CommandResult { exit_code: 2, stderr: "lessonplan: --prior: {advice} (see --help)\n" }
+  })
+}
+
 // Runs a drawn lesson for a class that also knows the concepts in `also_known`.
 fn run_drawn(written: drawn.Drawn, also_known: [Concept]) -> (Lesson, CommandResult) {
   var lesson = Lesson { ..written.lesson, prior: copy also_known }
