@@ -66,6 +66,16 @@ pub spec fn with_names(concepts: [[u8]], names: [[u8]]) -> [[u8]] {
   if is_blank(last) or before.has(last.trim()) { before } else { before + [last.trim()] }
 }
 
+// Each `#` is joined to the text before it, as in "C#", or starts a number, as in "lab #2".
+spec fn has_no_remark(list: [u8]) -> Bool {
+  every at in 0..list.size {
+    if list[at] == '#' {
+      (at > 0 and list[at - 1] != ' ' and list[at - 1] != ',')
+        or (at + 1 < list.size and '0' <= list[at + 1] <= '9')
+    }
+  }
+}
+
 // Splitting the list at its commas cuts no number in two.
 spec fn keeps_numbers_whole(list: [u8]) -> Bool {
   every at in 1..list.size - 1 {
@@ -88,6 +98,9 @@ pub fn check_commas(list: [u8]) {
 pub fn add_concepts(edit concepts: Set<Concept>, value: Str) {
   // Otherwise "up to 1,000" and "up to 1,000,000" would become the same two concepts.
   proved require keeps_numbers_whole(value)
+
+  // Otherwise the words of a remark would become concepts.
+  proved require has_no_remark(value)
   claim concepts.keys() == with_names((old concepts).keys(), value.parts(','))
 
   for name in value.split(',') {
