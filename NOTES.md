@@ -4,10 +4,8 @@
 - **Are names that only look alike one concept?** They're two here if one has a curly apostrophe, a
   soft hyphen or a zero-width space, as pasted text may. The lesson is then rejected with "No card
   teaches it", though one seems to. The hint could point these out, as it does for capitals.
-- **Should a comma in brackets, or a `#` after a value, be refused?** Neither is special here. So
-  `f(x, y)` is two concepts, and teaching it and `g(a, b)` meets a need for `f(x, b)`. And
-  `prior: a # not b, c` declares `c`. Refusing them would also refuse `[0, 1), sets` and `lab #2`,
-  unless the rule were a finer one.
+- **Should a comma in brackets be refused?** It isn't special here. So `f(x, y)` is two concepts, and
+  teaching it and `g(a, b)` meets a need for `f(x, b)`.
 
 ## Rules that must always hold
 1. If my plan prints, then whichever options I pick, my students are never asked to use a concept
@@ -32,6 +30,7 @@
   was typed as one character or two, don't. A blank or repeated name in a list is dropped.
 - A concept's name can't have a comma. In a list of concepts, one between two digits, as in `1,000`,
   is a syntax error, and any other ends a name.
+- A list with several faults gets one error, and a remark is reported ahead of the others.
 - A file has to be UTF-8, with LF or CR LF line ends. Control characters other than tabs, and marks
   that change the direction of text, are syntax errors, even in a comment.
 - A card takes from 0 to 4,294,967,295 minutes.

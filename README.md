@@ -49,6 +49,16 @@ Indentation is only for the reader. Blank lines, and lines that start with `#`, 
 `needs`, `teaches` and `note` may be repeated. Capitals matter in a concept's name, but not in a
 keyword.
 
+### Lists of concepts
+
+A list is the value of `prior:`, `needs:` or `teaches:`, or one `--prior`, and means the same in each.
+These rules don't apply to titles and notes.
+
+- **A comment needs a line of its own.** A `#` that comes first in a list, or right after a space or a
+  comma, is a syntax error, unless a digit from 0 to 9 follows it directly. Any other `#` is part of a
+  name, as in `C#`, `F# major` and `lab #2`. So a remark that starts like those isn't noticed:
+  `prior: mass# not volume, density` declares `density`.
+
 ## When a lesson is rejected
 
 The lesson above has a gap. Saved as boats.lesson, it gets this on standard error, and no plan:

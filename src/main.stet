@@ -83,7 +83,7 @@ fn read_prior(arguments: [Text]) -> List<Concept> {
   var concepts = Set<Concept>()
   for argument in arguments {
     list = syntax.tidy(system.raw_name_bytes(argument))
-    syntax.check_commas(list)
+    syntax.check_list(list)
     syntax.add_concepts(edit concepts, list)
   }
 

@@ -12,6 +12,7 @@ pub type LineError =
   | control_character(Char)
   | unknown_keyword(Text)
   | no_keyword
+  | remark_in_list
   | comma_in_number
 
 pub fn LineError.message(self) -> Text {
@@ -21,6 +22,7 @@ pub fn LineError.message(self) -> Text {
     :control_character(c) => "remove the control character U+{Int(c).hex(4).upper_ascii()}"
     :unknown_keyword(word) => "\"{word}\" isn't a keyword; use one of {keywords}"
     :no_keyword => "expected a keyword and a colon, as in \"card: Warm-up\""
+    :remark_in_list => "a comment needs a line of its own; a list of concepts can't have one"
     :comma_in_number =>
       "a name can't have a comma; write 1000 for 1,000, or put a space between two names"
   }
@@ -51,7 +53,7 @@ pub fn read_entry(line: [u8]) -> Entry? {
   word = before.trim()
   keyword = Keyword.from_name(word.lower_ascii()) else fail LineError.unknown_keyword(word)
   value = after.trim()
-  if keyword is :prior | :needs | :teaches { check_commas(value) }
+  if keyword is :prior | :needs | :teaches { check_list(value) }
   Entry { keyword, value }
 }
 
@@ -83,8 +85,26 @@ spec fn keeps_numbers_whole(list: [u8]) -> Bool {
   }
 }
 
-// Refuses a list of concepts that has a comma between two digits, which may be part of a name.
-pub fn check_commas(list: [u8]) {
+// Refuses a list of concepts that may not say what its writer meant.
+pub fn check_list(list: [u8]) {
+  // A remark may hold anything, so it's reported ahead of what's in it.
+  check_remarks(list)
+  check_commas(list)
+}
+
+fn check_remarks(list: [u8]) {
+  claim succeeds == has_no_remark(list)
+
+  for at, byte in list {
+    if byte != '#' { continue }
+    starts_word = at == 0 or list[at - 1] is ' ' | ','
+    starts_number = list.get(at + 1) is some(next) and next.is_digit()
+    if starts_word and not starts_number { fail LineError.remark_in_list }
+  }
+}
+
+// Refuses a comma between two digits, which may be part of a name.
+fn check_commas(list: [u8]) {
   claim succeeds == keeps_numbers_whole(list)
 
   for at in 1..list.size - 1 {

@@ -48,6 +48,18 @@ test "a comma between two digits is refused in a list of concepts, and only ther
   expect read_entry("{each("lesson", "card", "note", "choice", "option")}: 1,000")?.value == "1,000"
 }
 
+test "a remark is refused in a list of concepts, whatever it says" {
+  before = each("", " ", "mass ", "mass\t", "mass\u{a0}", "mass,", "C#, lab #2 ", "mass (kg ")
+  remark = each("#", "# 2", "#not yet", "##2", "#\u{ff12}", "# up to 1,000 :(")
+  expect read_entry("{each("prior", "needs", "teaches")}:{before}{remark}") fails :remark_in_list
+}
+
+test "any other # is part of a name, a title or a note" {
+  list = each("C#", "F# major", "lab #2", "#0,#9", "C##", "(#)", "caf\u{e9}#")
+  expect read_entry("{each("prior", "needs", "teaches")}: {list}")?.value == list
+  expect read_entry("{each("lesson", "card", "note", "choice", "option")}: a # b")?.value == "a # b"
+}
+
 test "concepts are split at commas, and repeats and blanks are dropped" {
   var concepts = Set<Concept>()
   add_concepts(edit concepts, "mass, unit rate ,, mass,Mass,")
