@@ -222,6 +222,37 @@ test "a remark after a list doesn't become prior knowledge" with scenarios {
   })
 }
 
+test "pieces of names in brackets don't meet a need" with scenarios {
+  lesson = """
+    card: Methods
+      minutes: 10
+      teaches: adding (mental, written), subtracting (mental, column)
+    card: Practice
+      minutes: 15
+      needs: subtracting (mental, written)
+    """
+  with_lesson(lesson, () => {
+    stderr = """
+      in:4: card "Practice" needs "subtracting (mental, written)" before it's taught
+        No choice comes before this card, so every path has this gap.
+        No card teaches it. If students already know it, list it under "prior:".
+
+      No plan was printed: the lesson has 1 gap.
+
+      """
+    expect run_command("in") == CommandResult { exit_code: 1, stderr }
+  })
+}
+
+test "a name with a comma in its brackets is one gap" with scenarios {
+  with_lesson("card: Plot\nminutes: 5\nneeds: ordered pairs (x, y)", () => {
+    stderr = run_command("in").stderr
+    expect stderr.contains(`needs "ordered pairs (x, y)"`) and stderr.ends_with("has 1 gap.\n")
+    expect run_command("in --prior 'ordered pairs (x,y)'").exit_code == 1
+    expect run_command("in --prior 'ordered pairs (x, y)'").exit_code == 0
+  })
+}
+
 // Runs a drawn lesson for a class that also knows the concepts in `also_known`.
 fn run_drawn(written: drawn.Drawn, also_known: [Concept]) -> (Lesson, CommandResult) {
   var lesson = Lesson { ..written.lesson, prior: copy also_known }
