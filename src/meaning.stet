@@ -2,7 +2,7 @@
 // unlike the parser it builds no tree and words no mistakes. None of this is built.
 import ./lesson { Heading, Lesson }
 import ./outline { CardFacts, Mark }
-import ./syntax { Entry, with_names }
+import ./syntax { Entry, names_in, with_names }
 
 pub spec data Meaning { title: Text?, prior: List<List<u8>>, marks: List<Mark> }
 
@@ -28,7 +28,7 @@ pub spec fn with_line(before: Meaning, line: [u8], number: Int) -> Meaning? {
   heading = Heading { title: value, line: number }
   match keyword {
     :lesson => Meaning { ..before, title: value }
-    :prior => Meaning { ..before, prior: with_names(before.prior, value.parts(',')) }
+    :prior => Meaning { ..before, prior: with_names(before.prior, names_in(value)) }
     :card => with_mark(before, :card(new_card(heading)))
     :choice => with_mark(before, :choice(heading))
     :option => with_mark(before, :option(heading))
@@ -64,8 +64,8 @@ pub spec fn new_card(heading: Heading) -> CardFacts {
 spec fn with_detail(card: CardFacts, keyword: syntax.Keyword, value: Str) -> CardFacts {
   match keyword {
     :minutes => CardFacts { ..card, minutes: value_of_digits(value, 10) }
-    :needs => CardFacts { ..card, needs: with_names(card.needs, value.parts(',')) }
-    :teaches => CardFacts { ..card, teaches: with_names(card.teaches, value.parts(',')) }
+    :needs => CardFacts { ..card, needs: with_names(card.needs, names_in(value)) }
+    :teaches => CardFacts { ..card, teaches: with_names(card.teaches, names_in(value)) }
     else => CardFacts { ..card, notes: card.notes + [value] }
   }
 }

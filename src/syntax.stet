@@ -2,6 +2,8 @@
 import unicode
 import ./lesson { Concept }
 
+part proofs/syntax
+
 pub type Keyword = lesson | prior | card | minutes | needs | teaches | note | choice | option | end
 
 // A line such as `needs: mass, volume`.
@@ -68,6 +70,33 @@ pub spec fn with_names(concepts: [[u8]], names: [[u8]]) -> [[u8]] {
   if is_blank(last) or before.has(last.trim()) { before } else { before + [last.trim()] }
 }
 
+// How many brackets are open at the end of the text.
+spec fn open_brackets(text: [u8]) -> Int {
+  claim 0 <= result <= text.size
+
+  last = text.last() else return 0
+  before = open_brackets(text[..text.size - 1])
+  match last {
+    '(' | '[' | '{' => before + 1
+    ')' | ']' | '}' if before > 0 => before - 1
+    else => before
+  }
+}
+
+spec fn is_separator(list: [u8], at: Int) -> Bool {
+  0 <= at < list.size and list[at] == ',' and open_brackets(list[..at]) == 0
+}
+
+// What stands between the list's separators, with its spaces.
+pub spec fn names_in(list: [u8]) -> [[u8]] {
+  claim result.size > 0
+
+  last = list.last() else return [[]]
+  before = names_in(list[..list.size - 1])
+  if is_separator(list, list.size - 1) { return before + [[]] }
+  before[..before.size - 1] + [before[before.size - 1] + [last]]
+}
+
 // Each `#` is joined to the text before it, as in "C#", or starts a number, as in "lab #2".
 spec fn has_no_remark(list: [u8]) -> Bool {
   every at in 0..list.size {
@@ -78,10 +107,10 @@ spec fn has_no_remark(list: [u8]) -> Bool {
   }
 }
 
-// Splitting the list at its commas cuts no number in two.
+// Splitting the list into names cuts no number in two.
 spec fn keeps_numbers_whole(list: [u8]) -> Bool {
   every at in 1..list.size - 1 {
-    not (list[at - 1].is_digit() and list[at] == ',' and list[at + 1].is_digit())
+    not (list[at - 1].is_digit() and is_separator(list, at) and list[at + 1].is_digit())
   }
 }
 
@@ -121,7 +150,10 @@ pub fn add_concepts(edit concepts: Set<Concept>, value: Str) {
 
   // Otherwise the words of a remark would become concepts.
   proved require has_no_remark(value)
-  claim concepts.keys() == with_names((old concepts).keys(), value.parts(','))
+
+  // Otherwise the names after a stray bracket would be joined into one.
+  proved require open_brackets(value) == 0
+  claim concepts.keys() == with_names((old concepts).keys(), names_in(value))
 
   for name in value.split(',') {
     spec names = value.parts(',')
