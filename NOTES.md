@@ -4,8 +4,6 @@
 - **Are names that only look alike one concept?** They're two here if one has a curly apostrophe, a
   soft hyphen or a zero-width space, as pasted text may. The lesson is then rejected with "No card
   teaches it", though one seems to. The hint could point these out, as it does for capitals.
-- **Should a comma in brackets be refused?** It isn't special here. So `f(x, y)` is two concepts, and
-  teaching it and `g(a, b)` meets a need for `f(x, b)`.
 
 ## Rules that must always hold
 1. If my plan prints, then whichever options I pick, my students are never asked to use a concept
@@ -17,6 +15,9 @@
 5. The plan shows every card and every option that I wrote, in order. A line that can't be
    understood is reported, and never skipped.
 6. Dozens of choices are checked promptly, though they make trillions of paths.
+7. A need is met only by that whole name, taught earlier or declared as prior knowledge, and never by
+   pieces of other names.
+8. A list means the same under `prior:`, `needs:` and `teaches:`, and in `--prior`.
 
 ## Other rules
 - A card can't meet its own need: a need is what students know when the card starts.
@@ -28,8 +29,6 @@
   Its hint names every card that teaches the concept, in the file's order.
 - Capitals matter in a name, so `CO` and `Co` are two concepts. Runs of spaces, and whether an accent
   was typed as one character or two, don't. A blank or repeated name in a list is dropped.
-- A concept's name can't have a comma. In a list of concepts, one between two digits, as in `1,000`,
-  is a syntax error, and any other ends a name.
 - A list with several faults gets one error, and a remark is reported ahead of the others.
 - A file has to be UTF-8, with LF or CR LF line ends. Control characters other than tabs, and marks
   that change the direction of text, are syntax errors, even in a comment.

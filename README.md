@@ -58,6 +58,12 @@ These rules don't apply to titles and notes.
   comma, is a syntax error, unless a digit from 0 to 9 follows it directly. Any other `#` is part of a
   name, as in `C#`, `F# major` and `lab #2`. So a remark that starts like those isn't noticed:
   `prior: mass# not volume, density` declares `density`.
+- **A comma ends a name, unless it's inside brackets.** Any of `(`, `[` and `{` opens a bracket, and any
+  of `)`, `]` and `}` closes the innermost one, so `pairs (x, y)` and `[0, 1)` are one name each.
+  `(x,y)` and `(x, y)` are different names. A closing bracket with none open is ordinary text, and a
+  bracket that's still open at the end of its list is a syntax error.
+- **Outside brackets, a comma between two digits is a syntax error,** as in `1,000`. `point (3,4)` is
+  a name.
 
 ## When a lesson is rejected
 

@@ -7,7 +7,13 @@ import ./lesson { Card, Choice, Concept, Heading, Lesson, Option, Step }
 pub data Drawn { file: Text, lesson: Lesson }
 
 // With so few concepts, cards often need what others teach.
-const concepts: List<Concept> = ["mass", "Mass", "caf\u{e9}", "the law of conservation of energy"]
+const concepts: List<Concept> = [
+  "mass",
+  "Mass",
+  "caf\u{e9}",
+  "the law of conservation of energy",
+  "a) C# (x, [0,1))",
+]
 
 // Titles and notes are made of these, which include what means something elsewhere in a file.
 const words: List<Text> = ["Lab", "end", "card:", "#1", "a,b", "\"why?\"", "th\u{e9}", "密度"]

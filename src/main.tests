@@ -253,6 +253,16 @@ test "a name with a comma in its brackets is one gap" with scenarios {
   })
 }
 
+test "a bracket has to be closed in the list that opens it" with scenarios {
+  with_lesson("card: Weigh\nminutes: 10\nneeds: mass (kg\nneeds: g), volume", () => {
+    advice = "a bracket isn't closed; close it before the end of this list of concepts"
+    stderr = "in:3: {advice}\nNo plan was printed: the lesson has 1 syntax error.\n"
+    expect run_command("in") == CommandResult { exit_code: 2, stderr }
+    expect run_command("in --prior 'mass (kg, volume' --prior 'g)'")
+      == CommandResult { exit_code: 2, stderr: "lessonplan: --prior: {advice} (see --help)\n" }
+  })
+}
+
 // Runs a drawn lesson for a class that also knows the concepts in `also_known`.
 fn run_drawn(written: drawn.Drawn, also_known: [Concept]) -> (Lesson, CommandResult) {
   var lesson = Lesson { ..written.lesson, prior: copy also_known }

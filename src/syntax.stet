@@ -16,6 +16,7 @@ pub type LineError =
   | no_keyword
   | remark_in_list
   | comma_in_number
+  | unclosed_bracket
 
 pub fn LineError.message(self) -> Text {
   keywords = Keyword.all.map(keyword => keyword.name).join(", ")
@@ -27,6 +28,7 @@ pub fn LineError.message(self) -> Text {
     :remark_in_list => "a comment needs a line of its own; a list of concepts can't have one"
     :comma_in_number =>
       "a name can't have a comma; write 1000 for 1,000, or put a space between two names"
+    :unclosed_bracket => "a bracket isn't closed; close it before the end of this list of concepts"
   }
 }
 
@@ -118,7 +120,7 @@ spec fn keeps_numbers_whole(list: [u8]) -> Bool {
 pub fn check_list(list: [u8]) {
   // A remark may hold anything, so it's reported ahead of what's in it.
   check_remarks(list)
-  check_commas(list)
+  check_separators(list)
 }
 
 fn check_remarks(list: [u8]) {
@@ -127,20 +129,58 @@ fn check_remarks(list: [u8]) {
   for at, byte in list {
     if byte != '#' { continue }
     starts_word = at == 0 or list[at - 1] is ' ' | ','
-    starts_number = list.get(at + 1) is some(next) and next.is_digit()
-    if starts_word and not starts_number { fail LineError.remark_in_list }
+    if starts_word and not has_digit_at(list, at + 1) { fail LineError.remark_in_list }
   }
 }
 
-// Refuses a comma between two digits, which may be part of a name.
-fn check_commas(list: [u8]) {
-  claim succeeds == keeps_numbers_whole(list)
+// Any closing bracket closes the innermost one, as in "[0, 1)". With none open, it's ordinary text.
+fn open_after(byte: u8, open: Int) -> Int {
+  match byte {
+    '(' | '[' | '{' => open + 1
+    ')' | ']' | '}' => max(open - 1, 0)
+    else => open
+  }
+}
 
-  for at in 1..list.size - 1 {
-    if list[at] == ',' and list[at - 1].is_digit() and list[at + 1].is_digit() {
+// Refuses a list if it's unclear where a name ends: at a comma between two digits, which may be
+// part of a number, or after a bracket that isn't closed.
+fn check_separators(list: [u8]) {
+  claim succeeds == (keeps_numbers_whole(list) and open_brackets(list) == 0)
+
+  var open = 0
+  for at, byte in list {
+    invariant open == open_brackets(list[..at])
+
+    if byte == ',' and open == 0 and has_digit_at(list, at - 1) and has_digit_at(list, at + 1) {
       fail LineError.comma_in_number
     }
+
+    open = open_after(byte, open)
   }
+
+  if open > 0 { fail LineError.unclosed_bracket }
+}
+
+fn has_digit_at(list: [u8], at: Int) -> Bool { list.get(at) is some(byte) and byte.is_digit() }
+
+fn split_names(list: Str) -> List<Str> {
+  claim result == names_in(list)
+
+  var names = List<Str>(), start = 0, open = 0
+  for at, byte in list.bytes {
+    invariant 0 <= start <= at and open == open_brackets(list.bytes[..at])
+    invariant names + [list.bytes[start..at]] == names_in(list.bytes[..at])
+
+    if byte == ',' and open == 0 {
+      names.push(list[start..at])
+      start = at + 1
+    }
+
+    open = open_after(byte, open)
+  }
+
+  names.push(list[start..])
+  names
 }
 
 // Adds the concepts in an entry's value, which has commas between them, apart from any repeats.
@@ -155,12 +195,8 @@ pub fn add_concepts(edit concepts: Set<Concept>, value: Str) {
   proved require open_brackets(value) == 0
   claim concepts.keys() == with_names((old concepts).keys(), names_in(value))
 
-  for name in value.split(',') {
-    spec names = value.parts(',')
-    spec done = names.size - _rest.remaining().size
-
-    invariant 0 <= done and _rest.remaining() == names[done..]
-    invariant concepts.keys() == with_names((old concepts).keys(), names[..done])
+  for at, name in split_names(value) {
+    invariant concepts.keys() == with_names((old concepts).keys(), names_in(value)[..at])
 
     if not name.is_blank() { concepts.add(name.trim()) }
   }

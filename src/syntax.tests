@@ -60,6 +60,25 @@ test "any other # is part of a name, a title or a note" {
   expect read_entry("{each("lesson", "card", "note", "choice", "option")}: a # b")?.value == "a # b"
 }
 
+test "a bracket that's still open at the end of a list is refused, and only there" {
+  list = each("mass (kg, volume", "[", "\{a, b", "f(g(x), y", "a) b (c", "]0, 1[", "f(1,000")
+  expect read_entry("{each("prior", "needs", "teaches")}: {list}") fails :unclosed_bracket
+  expect read_entry("{each("lesson", "card", "note", "choice", "option")}: {list}")?.value == list
+}
+
+test "a comma may stand between two digits only inside brackets" {
+  list = each("point (3,4)", "\{1,2,3}", "f(g(1),2,3)", "(1),2")
+  expect read_entry("needs: {list}")?.value == list
+  expect read_entry("needs: {each("(3,4), 1,000", "a) 1,000", "1,000 (m)")}") fails :comma_in_number
+}
+
+test "a comma inside brackets of any kind is part of a name" {
+  var concepts = Set<Concept>()
+  add_concepts(edit concepts, "a) b, [0, 1),f(g(a, b), y), \{x, y], c}, (x,y), (x, y), (x, y), (,)")
+  expect concepts.keys()
+    == ["a) b", "[0, 1)", "f(g(a, b), y)", "\{x, y]", "c}", "(x,y)", "(x, y)", "(,)"]
+}
+
 test "concepts are split at commas, and repeats and blanks are dropped" {
   var concepts = Set<Concept>()
   add_concepts(edit concepts, "mass, unit rate ,, mass,Mass,")
