@@ -263,6 +263,46 @@ test "a bracket has to be closed in the list that opens it" with scenarios {
   })
 }
 
+test "a pasted name is recognized, and the plan shows it in its plain form" with scenarios {
+  lesson = """
+    card: Newton\u{2019}s cradle
+      minutes: 10
+      needs: \u{201c}net\u{201d} force
+      teaches: Newton\u{2019}s laws, accel\u{ad}eration, Newton's laws
+    card: Carts
+      minutes: 15
+      needs: Newton's laws, acceleration, unit \u{200b} rate
+    """
+  with_lesson(lesson, () => {
+    stdout = """
+      Lesson plan
+      ========================================================================
+      Shortest running time: 25 min
+      Longest running time:  25 min
+      Prior knowledge:       "net" force, unit rate
+
+      [ ] Newton\u{2019}s cradle ............................................. 10 min
+          Needs:   "net" force
+          Teaches: Newton's laws, acceleration
+
+      [ ] Carts ....................................................... 15 min
+          Needs:   Newton's laws, acceleration, unit rate
+
+      """
+    expect run_command("in --prior '\"net\" force, unit rate\u{200b}'")
+      == CommandResult { exit_code: 0, stdout }
+  })
+}
+
+test "a pasted name that differs in its capitals is suggested in its plain form" with scenarios {
+  forces = "card: Forces\nminutes: 10\nteaches: Newton\u{2019}s Laws\n"
+  with_lesson(forces + "card: Carts\nminutes: 15\nneeds: Newton's laws", () => {
+    outcome = run_command("in")
+    expect outcome.exit_code == 1 and outcome.stdout == ""
+    expect outcome.stderr.contains(`Did you mean "Newton's Laws"? Capitals matter.`)
+  })
+}
+
 // Runs a drawn lesson for a class that also knows the concepts in `also_known`.
 fn run_drawn(written: drawn.Drawn, also_known: [Concept]) -> (Lesson, CommandResult) {
   var lesson = Lesson { ..written.lesson, prior: copy also_known }
