@@ -3,6 +3,7 @@ import shlex
 import server/scenarios { CommandResult, run_command, start_command }
 import ./drawn
 import ./lesson { Lesson }
+import ./lists { Piece, Reading }
 import ./model
 import ./printed
 
@@ -301,6 +302,39 @@ test "a pasted name that differs in its capitals is suggested in its plain form"
     expect outcome.exit_code == 1 and outcome.stdout == ""
     expect outcome.stderr.contains(`Did you mean "Newton's Laws"? Capitals matter.`)
   })
+}
+
+type Place = prior | needs | teaches | command_line
+
+fn reading(list: Str, place: Place) -> Reading {
+  if place is :command_line {
+    return :names(read_prior([list]) catch e { return :refused(e.message().cut(';').0) })
+  }
+
+  card = "card: A\nminutes: 1"
+  file = if place is :prior { "prior:{list}\n{card}" } else { "{card}\n{place.name}:{list}" }
+  read = parser.parse(file) catch e { return :refused(e.all[0].message.cut(';').0) }
+  [:card(only)] = read.steps else panic("the lesson has one card")
+  :names(
+    if place is :prior { read.prior } else if place is :needs { only.needs } else { only.teaches }
+  )
+}
+
+fn expect_meaning(pieces: [Piece]) {
+  list = pieces.map(piece => piece.pasted).join("")
+  for place in Place.all { expect reading(list, place) == lists.meaning(pieces) }
+}
+
+test "a list means the same wherever it stands, and however it was pasted" (pieces: List<Piece>) {
+  expect_meaning(pieces)
+}
+
+test "so does every short list" {
+  for a in Piece.all {
+    for b in Piece.all {
+      for c in Piece.all { expect_meaning([a, b, c]) }
+    }
+  }
 }
 
 // Runs a drawn lesson for a class that also knows the concepts in `also_known`.
