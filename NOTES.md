@@ -1,9 +1,7 @@
 # Notes
 
 ## Open questions
-- **Are names that only look alike one concept?** They're two here if one has a curly apostrophe, a
-  soft hyphen or a zero-width space, as pasted text may. The lesson is then rejected with "No card
-  teaches it", though one seems to. The hint could point these out, as it does for capitals.
+None.
 
 ## Rules that must always hold
 1. If my plan prints, then whichever options I pick, my students are never asked to use a concept
@@ -18,6 +16,8 @@
 7. A need is met only by that whole name, taught earlier or declared as prior knowledge, and never by
    pieces of other names.
 8. A list means the same under `prior:`, `needs:` and `teaches:`, and in `--prior`.
+9. A list with no `#`, bracket, curly quote, soft hyphen or zero-width space is simply split at each of
+   its commas, so the rules for those never change its lesson's plan or gaps.
 
 ## Other rules
 - A card can't meet its own need: a need is what students know when the card starts.

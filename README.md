@@ -54,6 +54,10 @@ keyword.
 A list is the value of `prior:`, `needs:` or `teaches:`, or one `--prior`, and means the same in each.
 These rules don't apply to titles and notes.
 
+- **Pasted text is made plain,** before any other rule. The curly quotes U+2018 and U+2019 count as `'`,
+  and U+201C and U+201D as `"`. A soft hyphen (U+00AD) or a zero-width space (U+200B) is dropped. The
+  plan and the messages show a name in this form. Other look-alikes, such as dashes and primes, stay
+  different.
 - **A comment needs a line of its own.** A `#` that comes first in a list, or right after a space or a
   comma, is a syntax error, unless a digit from 0 to 9 follows it directly. Any other `#` is part of a
   name, as in `C#`, `F# major` and `lab #2`. So a remark that starts like those isn't noticed:

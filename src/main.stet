@@ -82,8 +82,7 @@ fn main() -> u8 {
 fn read_prior(arguments: [Text]) -> List<Concept> {
   var concepts = Set<Concept>()
   for argument in arguments {
-    list = syntax.tidy(system.raw_name_bytes(argument))
-    syntax.check_list(list)
+    list = syntax.read_list(syntax.tidy(system.raw_name_bytes(argument)))
     syntax.add_concepts(edit concepts, list)
   }
 

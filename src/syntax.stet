@@ -57,8 +57,36 @@ pub fn read_entry(line: [u8]) -> Entry? {
   word = before.trim()
   keyword = Keyword.from_name(word.lower_ascii()) else fail LineError.unknown_keyword(word)
   value = after.trim()
-  if keyword is :prior | :needs | :teaches { check_list(value) }
+  if keyword is :prior | :needs | :teaches { return Entry { keyword, value: read_list(value) } }
   Entry { keyword, value }
+}
+
+// Returns a tidied list of concepts in its plain form, unless it may not say what its writer meant.
+pub fn read_list(typed: Str) -> Text {
+  list = plain_form(typed)
+
+  // A remark may hold anything, so it's reported ahead of what's in it.
+  check_remarks(list)
+  check_separators(list)
+  list
+}
+
+// Undoes what a word processor does to text: curly quotes, soft hyphens and zero-width spaces.
+fn plain_form(typed: Str) -> Text {
+  if typed.is_ascii() { return typed }
+
+  var plain = ""
+  for c in typed.chars {
+    match c {
+      '\u{2018}' | '\u{2019}' => plain.push('\'')
+      '\u{201c}' | '\u{201d}' => plain.push('"')
+      '\u{ad}' | '\u{200b}' => {}
+      else => plain.push_char(c)
+    }
+  }
+
+  // What was dropped may have stood between two spaces, or between a letter and its accent.
+  tidy(plain)
 }
 
 spec fn is_blank(name: [u8]) -> Bool {
@@ -114,13 +142,6 @@ spec fn keeps_numbers_whole(list: [u8]) -> Bool {
   every at in 1..list.size - 1 {
     not (list[at - 1].is_digit() and is_separator(list, at) and list[at + 1].is_digit())
   }
-}
-
-// Refuses a list of concepts that may not say what its writer meant.
-pub fn check_list(list: [u8]) {
-  // A remark may hold anything, so it's reported ahead of what's in it.
-  check_remarks(list)
-  check_separators(list)
 }
 
 fn check_remarks(list: [u8]) {

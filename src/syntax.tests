@@ -17,6 +17,25 @@ test "names that are written differently stay different" {
   expect read_entry("needs: {name}")?.value == name
 }
 
+test "dashes, primes and other look-alikes stay as they are in a list" {
+  mark = each('\u{2010}', '\u{2013}', '\u{2032}', '\u{2033}', '\u{2bc}', '\u{201a}', '\u{200d}')
+  expect read_entry("needs: a{mark}b")?.value == "a{mark}b"
+}
+
+test "only a list is put in its plain form" {
+  pasted = "\u{2018}a\u{2019} \u{200b} \u{201c}b\u{ad}c\u{201d}"
+  expect read_entry("{each("prior", "needs", "teaches")}: {pasted}")?.value == `'a' "bc"`
+  expect read_entry("{each("lesson", "card", "note", "choice", "option")}: {pasted}")?.value
+    == pasted
+  expect read_entry("nee\u{ad}ds: a") fails :unknown_keyword(_)
+}
+
+test "a hidden character doesn't get a list past the other rules" {
+  expect read_entry("teaches: point (3,4), numbers to 1\u{200b},000") fails :comma_in_number
+  expect read_entry("prior: mass \u{ad}# not yet") fails :remark_in_list
+  expect read_entry("prior: lab #\u{200b}2")?.value == "lab #2"
+}
+
 test "a line that only resembles a keyword is refused" {
   expect read_entry(each("endothermic", "end choice", "the end", "card")) fails :no_keyword
   word = each("ending", "cards", "needs also", "")
