@@ -264,6 +264,64 @@ test "a bracket has to be closed in the list that opens it" with scenarios {
   })
 }
 
+test "the plan shows names with brackets whole" with scenarios {
+  lesson = """
+    card: Axes
+      minutes: 5
+      needs: [0, 1)
+      teaches: pairs (x, y), point (3,4), f(g(a, b), y)
+    card: Plot
+      minutes: 15
+      needs: a) units, point (3,4), pairs (x, y), f(g(a, b), y)
+    """
+  with_lesson(lesson, () => {
+    stdout = """
+      Lesson plan
+      ========================================================================
+      Shortest running time: 20 min
+      Longest running time:  20 min
+      Prior knowledge:       a) units, [0, 1)
+
+      [ ] Axes ......................................................... 5 min
+          Needs:   [0, 1)
+          Teaches: pairs (x, y), point (3,4), f(g(a, b), y)
+
+      [ ] Plot ........................................................ 15 min
+          Needs:   a) units, point (3,4), pairs (x, y), f(g(a, b), y)
+
+      """
+    expect run_command("in --prior 'a) units, [0, 1)'") == CommandResult { exit_code: 0, stdout }
+  })
+}
+
+test "the plan shows a # in a name, and whatever is in a title or a note" with scenarios {
+  lesson = """
+    lesson: Scales # draft
+    prior: C#, lab #2
+    card: Sharps (part 1
+      minutes: 10
+      needs: C#, lab #2
+      teaches: F# major
+      note: Write a # on the board, then 1,000 more.
+    """
+  with_lesson(lesson, () => {
+    stdout = """
+      Scales # draft
+      ========================================================================
+      Shortest running time: 10 min
+      Longest running time:  10 min
+      Prior knowledge:       C#, lab #2
+
+      [ ] Sharps (part 1 .............................................. 10 min
+          Needs:   C#, lab #2
+          Teaches: F# major
+          Note:    Write a # on the board, then 1,000 more.
+
+      """
+    expect run_command("in") == CommandResult { exit_code: 0, stdout }
+  })
+}
+
 test "a pasted name is recognized, and the plan shows it in its plain form" with scenarios {
   lesson = """
     card: Newton\u{2019}s cradle

@@ -58,6 +58,15 @@ wide() {
   }'
 }
 
+# Writes a list of many names, and then one whose brackets nest as deep. $2 is their apostrophe.
+long_list() {
+  awk -v count="$1" -v mark="$2" 'BEGIN {
+    for (n = 1; n <= count; n++) printf "Ann%ss point #%d (%d,1), ", mark, n, n
+    for (n = 1; n <= count; n++) printf "(a, "
+    for (n = 1; n <= count; n++) printf "]"
+  }'
+}
+
 quiz() { printf 'card: Quiz\nminutes: 0\nneeds: %s\n' "$1"; }
 
 in_a_row 20000 > lesson
@@ -107,6 +116,14 @@ expect_count out 20000 '( ) Option'
 quiz idea >> lesson
 expect_exit 1
 expect_count err 1 'pick "Skip"'
+
+{ printf 'prior: %s\n' "$(long_list 100000 "’")"; quiz "$(long_list 100000 "'")"; } > lesson
+expect_exit 0
+expect_count out 2 '(100000,1)'
+
+quiz "$(long_list 100000 "'")(" >> lesson
+expect_exit 2
+expect_count err 1 "^lesson:7: a bracket isn't closed"
 
 nested 100000 > lesson
 expect_exit 2
