@@ -86,7 +86,7 @@ fn plain_form(typed: Str) -> Text {
   }
 
   // What was dropped may have stood between two spaces, or between a letter and its accent.
-  tidy(plain)
+  if plain == typed { plain } else { tidy(plain) }
 }
 
 spec fn is_blank(name: [u8]) -> Bool {
