@@ -1,7 +1,9 @@
 # Notes
 
 ## Open questions
-None.
+- **Should other ways to write a bracket keep a name whole?** Only `(`, `[` and `{` open one. So the
+  interval `]0, 1]` is the two names `]0` and `1]`, and teaching it and `]2, 3]` meets a need for
+  `]0, 3]`. The same goes for `<x, y>` and full-width brackets. `(0, 1]` is safe.
 
 ## Rules that must always hold
 1. If my plan prints, then whichever options I pick, my students are never asked to use a concept

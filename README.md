@@ -89,8 +89,9 @@ Proved, for every input:
 
 | What's proved | Where the proof stops |
 |-|-|
-| If a file is accepted, every line was understood, and the lesson holds just what the lines say: each card, choice and option in its place and with its line number, and each card's minutes, needs, taught concepts and notes. Only blank lines and comments are skipped. No card has two lengths, no `prior:` comes after a card or a choice, and no list of concepts has a comma between two digits (src/parser.stet, src/meaning.stet, src/syntax.stet). | It takes as given how one line is tidied and split into a keyword and a value. It doesn't say that a correct file is accepted. |
-| A plan is printed only if, whichever options are picked, each concept that a card needs is prior knowledge or was taught by an earlier card on that path (src/gaps.stet, src/main.stet). | It takes as given the bytes that were read, and how `--prior` is split into concepts. |
+| If a file is accepted, every line was understood, and the lesson holds just what the lines say: each card, choice and option in its place and with its line number, and each card's minutes, needs, taught concepts and notes. Only blank lines and comments are skipped. No card has two lengths, and no `prior:` comes after a card or a choice (src/parser.stet, src/meaning.stet). | It takes as given how one line is tidied and split into a keyword and a value. It doesn't say that a correct file is accepted. |
+| A list of concepts that's accepted has no `#` that starts a remark, no bracket left open, and no comma between two digits outside brackets. It's split at just the commas outside brackets, so a name is never cut inside them or joined to the next, and a list with no bracket is split at every comma (src/syntax.stet, src/proofs/syntax.stet). | It takes as given how the list is tidied and made plain. It doesn't say that a correct list is accepted, or that one means the same wherever it stands. |
+| A plan is printed only if, whichever options are picked, each concept that a card needs is prior knowledge or was taught by an earlier card on that path (src/gaps.stet, src/main.stet). | It takes as given the bytes that were read, and which concepts `--prior` gives. |
 | The check finds every gap, and only real ones. A gap's choices lead from the start of the lesson to its card, and nothing on the way teaches the concept. The check never loops forever (src/gaps.stet). | It doesn't say that each gap is listed just once, or in what order. |
 | A parsed lesson with no gap has its plan written, with exit code 0, or 3 if the write fails. One with gaps has a message printed for each, with exit code 1. A file that the parser refuses gives exit code 2. Once the command line is accepted, the code is 0 only if the plan was written (src/main.stet). | It doesn't cover the words of a message. |
 | The cards that are looked up for a hint are all those that teach the concept, and no others (src/report.stet). | It doesn't cover putting them in the sentence. |
@@ -104,9 +105,12 @@ What's in the right-hand column is only tested, and so are these:
 - The words and lines of syntax errors, and how many are reported in one run.
 - Wrapping, the size of a page, and where pages break.
 - Speed. The check doesn't list the paths, so 100 choices take a few milliseconds. test/large.sh tries
-  20,000 in a row, 1,000 inside one another, and one with 20,000 options. Each gap takes one more pass
-  over the lesson, so 20,000 gaps among as many cards take a few seconds.
+  20,000 in a row, 1,000 inside one another, and one with 20,000 options, and a list of 100,000
+  names. Each gap takes one more pass over the lesson, so 20,000 gaps among as many cards take a few
+  seconds.
 
 Besides their examples, the tests draw random lessons and type each one out, without the parser's help
 (src/drawn.tests). They run the command on that text, and compare the whole plan or rejection with what
 walking every path gives: its titles, concepts, notes, times, lines, picks and hints (src/printed.tests).
+They also build lists of plain and pasted characters, and compare how each is read under `prior:`,
+`needs:`, `teaches:` and `--prior` with a model of the rules above (src/lists.tests).
