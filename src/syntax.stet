@@ -170,8 +170,6 @@ fn check_separators(list: [u8]) {
 
   var open = 0
   for at, byte in list {
-    invariant open == open_brackets(list[..at])
-
     if byte == ',' and open == 0 and has_digit_at(list, at - 1) and has_digit_at(list, at + 1) {
       fail LineError.comma_in_number
     }
@@ -190,6 +188,8 @@ fn split_names(list: Str) -> List<Str> {
   var names = List<Str>(), start = 0, open = 0
   for at, byte in list.bytes {
     invariant 0 <= start <= at and open == open_brackets(list.bytes[..at])
+
+    // The last name so far is still being read.
     invariant names + [list.bytes[start..at]] == names_in(list.bytes[..at])
 
     if byte == ',' and open == 0 {

@@ -20,14 +20,7 @@ proof fn after_separator(list: [u8], rest: [u8]) {
   claim open_brackets(list + "," + rest) == open_brackets(rest)
   claim names_in(list + "," + rest) == names_in(list) + names_in(rest)
 
-  joined = list + "," + rest
-  if rest.size == 0 {
-    prove joined[..joined.size - 1] == list
-    return
-  }
-
-  prove joined[..joined.size - 1] == list + "," + rest[..rest.size - 1]
-  after_separator(list, rest[..rest.size - 1])
+  if rest.size > 0 { after_separator(list, rest[..rest.size - 1]) }
 }
 
 // A list that opens no bracket is split at each of its commas.
@@ -38,9 +31,7 @@ pub proof fn every_comma_separates(list: [u8]) {
 
   at = list.find(',') else return names_stay_whole([], list)
   (before, after) = (list[..at], list[at + 1..])
-  prove list == before + "," + after
   every_comma_separates(before)
   every_comma_separates(after)
   after_separator(before, after)
-  parts_join(before, ',', after)
 }
