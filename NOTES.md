@@ -18,8 +18,8 @@
 7. A need is met only by that whole name, taught earlier or declared as prior knowledge, and never by
    pieces of other names.
 8. A list means the same under `prior:`, `needs:` and `teaches:`, and in `--prior`.
-9. A list with no `#`, bracket, curly quote, soft hyphen or zero-width space is simply split at each of
-   its commas, so the rules for those never change its lesson's plan or gaps.
+9. A list with no `#`, bracket, curly quote, soft hyphen or zero-width space is untouched by the rules
+   for those: if it's accepted, each of its commas ends a name.
 
 ## Other rules
 - A card can't meet its own need: a need is what students know when the card starts.

@@ -90,7 +90,7 @@ Proved, for every input:
 | What's proved | Where the proof stops |
 |-|-|
 | If a file is accepted, every line was understood, and the lesson holds just what the lines say: each card, choice and option in its place and with its line number, and each card's minutes, needs, taught concepts and notes. Only blank lines and comments are skipped. No card has two lengths, and no `prior:` comes after a card or a choice (src/parser.stet, src/meaning.stet). | It takes as given how one line is tidied and split into a keyword and a value. It doesn't say that a correct file is accepted. |
-| A list of concepts that's accepted has no `#` that starts a remark, no bracket left open, and no comma between two digits outside brackets. It's split at just the commas outside brackets, so a name is never cut inside them or joined to the next, and a list with no bracket is split at every comma (src/syntax.stet, src/proofs/syntax.stet). | It takes as given how the list is tidied and made plain. It doesn't say that a correct list is accepted, or that one means the same wherever it stands. |
+| If a file is accepted, none of its lists of concepts has a `#` that the rule above refuses, a bracket left open, or a comma between two digits outside brackets. Each is split at just the commas outside brackets, so a name is never cut inside them or joined to the next, and a list with no bracket is split at every comma (src/syntax.stet, src/proofs/syntax.stet). | It takes as given how the list is tidied and made plain. It doesn't say that a correct list is accepted, or that `--prior` is read in the same way. |
 | A plan is printed only if, whichever options are picked, each concept that a card needs is prior knowledge or was taught by an earlier card on that path (src/gaps.stet, src/main.stet). | It takes as given the bytes that were read, and which concepts `--prior` gives. |
 | The check finds every gap, and only real ones. A gap's choices lead from the start of the lesson to its card, and nothing on the way teaches the concept. The check never loops forever (src/gaps.stet). | It doesn't say that each gap is listed just once, or in what order. |
 | A parsed lesson with no gap has its plan written, with exit code 0, or 3 if the write fails. One with gaps has a message printed for each, with exit code 1. A file that the parser refuses gives exit code 2. Once the command line is accepted, the code is 0 only if the plan was written (src/main.stet). | It doesn't cover the words of a message. |
