@@ -1,25 +1,29 @@
 # Notes
 
 ## Open questions
-- **Should other ways to write a bracket keep a name whole?** Only `(`, `[` and `{` open one. So the
-  interval `]0, 1]` is the two names `]0` and `1]`, and teaching it and `]2, 3]` meets a need for
-  `]0, 3]`. The same goes for `<x, y>` and full-width brackets. `(0, 1]` is safe.
+None.
 
 ## Rules that must always hold
 1. If my plan prints, then whichever options I pick, my students are never asked to use a concept
-   that they didn't already know and that no earlier card taught them.
+   that they didn't already know and that no earlier card taught them. That goes for a path that's
+   too long for the period, too.
 2. A lesson with no gap is never rejected for one, and a lesson with gaps has each of them reported.
 3. A rejection names the card, its line and the missing concept, and if I follow its choices I really
    do reach that card without the concept.
 4. No path is shorter than the shortest time or longer than the longest, and some path takes each.
 5. The plan shows every card and every option that I wrote, in order. A line that can't be
    understood is reported, and never skipped.
-6. Dozens of choices are checked promptly, though they make trillions of paths.
+6. Dozens of choices are checked promptly, with or without a period, though they make trillions of
+   paths.
 7. A need is met only by that whole name, taught earlier or declared as prior knowledge, and never by
    pieces of other names.
 8. A list means the same under `prior:`, `needs:` and `teaches:`, and in `--prior`.
 9. A list with no `#`, bracket, curly quote, soft hyphen or zero-width space is untouched by the rules
    for those: if it's accepted, each of its commas ends a name.
+10. If I pick an option or end a card by its printed time, some way through the rest of the lesson
+    finishes within the period. A minute later, none does.
+11. An option is marked too long, or a lesson is refused for its length, exactly when no path through
+    it fits.
 
 ## Other rules
 - A card can't meet its own need: a need is what students know when the card starts.
@@ -40,3 +44,9 @@
   8 levels.
 - A card is split across pages only if it's taller than a page, counting the headings just above it
   and the ends of choices just below it.
+- Even then, a `Pick by:`, `Too long:` or `End by:` row stays on the page with its heading or title, or
+  with the last row of one that can't fit on a page with it.
+- A period is written in digits alone, so `045` is 45, and `+45` and `45 min` are refused.
+- The file's syntax errors are reported ahead of a `--start` that has no period, and that's reported
+  ahead of any gaps.
+- A period of 1440 minutes ends at the clock time at which it began, as in `9:05-9:05`.

@@ -66,6 +66,9 @@ These rules don't apply to titles and notes.
   of `)`, `]` and `}` closes the innermost one, so `pairs (x, y)` and `[0, 1)` are one name each.
   `(x,y)` and `(x, y)` are different names. A closing bracket with none open is ordinary text, and a
   bracket that's still open at the end of its list is a syntax error.
+- **Nothing else opens a bracket.** So the interval `]0, 1]` is the two names `]0` and `1]`, and teaching
+  it and `]2, 3]` meets a need for `]0, 3]`. The same goes for `<x, y>` and full-width brackets. Write
+  `(0, 1]`, which is one name.
 - **Outside brackets, a comma between two digits is a syntax error,** as in `1,000`. `point (3,4)` is
   a name.
 
