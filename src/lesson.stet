@@ -1,4 +1,5 @@
 // What a lesson is made of.
+import ./period { Length }
 
 // Two concepts are the same if their names are equal.
 pub type Concept = Text
@@ -21,7 +22,12 @@ pub data Choice { heading: Heading, options: List<Option> } where options.size >
 
 pub type Step = card(Card) | choice(Choice)
 
-pub data Lesson { title: Text? = none, prior: List<Concept> = [], steps: List<Step> }
+pub data Lesson {
+  title: Text? = none,
+  prior: List<Concept> = [],
+  period: Length? = none,
+  steps: List<Step>,
+}
 
 spec fn is_among(steps: [Step], card: Card) -> Bool {
   any step in steps {

@@ -123,7 +123,7 @@ test "so is one whose capitals have accents" with scenarios {
 
 test "a misspelled keyword stops the plan, since it may hide a need" with scenarios {
   with_lesson("card: A\nminutes: 1\nneed: x\nend", () => {
-    keywords = "lesson, prior, card, minutes, needs, teaches, note, choice, option, end"
+    keywords = "lesson, prior, period, card, minutes, needs, teaches, note, choice, option, end"
     stderr = """
       in:3: "need" isn't a keyword; use one of {keywords}
       in:4: there's no choice to end

@@ -4,15 +4,20 @@ import ./lesson { Heading, Lesson }
 import ./outline { CardFacts, Mark }
 import ./syntax { Entry, names_in, with_names }
 
-pub spec data Meaning { title: Text?, prior: List<List<u8>>, marks: List<Mark> }
+pub spec data Meaning { title: Text?, prior: List<List<u8>>, period: Int?, marks: List<Mark> }
 
 pub spec fn of_lesson(lesson: Lesson) -> Meaning {
-  Meaning { title: lesson.title, prior: lesson.prior, marks: outline.of_steps(lesson.steps) }
+  Meaning {
+    title: lesson.title,
+    prior: lesson.prior,
+    period: lesson.period?.minutes,
+    marks: outline.of_steps(lesson.steps),
+  }
 }
 
 // Returns none if one of the lines can't be understood.
 pub spec fn of_lines(lines: [[u8]], prior: [[u8]]) -> Meaning? {
-  last = lines.last() else return Meaning { title: none, prior, marks: [] }
+  last = lines.last() else return Meaning { title: none, prior, period: none, marks: [] }
   before = try of_lines(lines[..lines.size - 1], prior)
   with_line(before, last.strip_suffix("\r") else last, lines.size)
 }
@@ -29,6 +34,7 @@ pub spec fn with_line(before: Meaning, line: [u8], number: Int) -> Meaning? {
   match keyword {
     :lesson => Meaning { ..before, title: value }
     :prior => Meaning { ..before, prior: with_names(before.prior, names_in(value)) }
+    :period => Meaning { ..before, period: value_of_digits(value, 10) }
     :card => with_mark(before, :card(new_card(heading)))
     :choice => with_mark(before, :choice(heading))
     :option => with_mark(before, :option(heading))
@@ -46,6 +52,7 @@ pub spec fn with_line(before: Meaning, line: [u8], number: Int) -> Meaning? {
 spec fn is_misleading(before: Meaning, keyword: syntax.Keyword, value: Str) -> Bool {
   match keyword {
     :prior => before.marks.size > 0
+    :period => before.marks.size > 0 or before.period is not none
     :lesson => before.title is not none
     :minutes => before.marks.last() is some(:card(card)) and card.minutes is not none
     :end => value.size > 0

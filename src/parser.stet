@@ -3,6 +3,7 @@
 import ./lesson { Card, Choice, Concept, Heading, Lesson, Option, Step }
 import ./meaning { Meaning }
 import ./outline { CardFacts, Mark }
+import ./period { Length, length_rule }
 import ./syntax { Entry, add_concepts }
 
 part proofs/parser
@@ -32,6 +33,8 @@ type Parser {
   line: Int = 0,
   title: Text? = none,
   prior: Set<Concept>,
+  period: Length? = none,
+  has_period_line: Bool = false,  // Its value may have been wrong.
   steps: List<Step> = [],
   has_steps: Bool = false,
   choices: List<OpenChoice> = [],  // The innermost is last.
@@ -73,6 +76,7 @@ fn Parser.read_line(edit self, line: [u8]) {
   match keyword {
     :lesson => @set_title(value)
     :prior => if @is_at_top("prior") { add_concepts(edit @prior, value) }
+    :period => @set_period(value)
     :card => @open_card(value)
     :minutes => @set_minutes(value)
     :needs => if edit @current_card("needs") is some(card) { add_concepts(edit card.needs, value) }
@@ -102,7 +106,7 @@ fn Parser.finish(take self) -> Lesson fails Mistakes {
     fail Mistakes { all: @mistakes.sorted_by(each => each.line) }
   }
 
-  Lesson { title: @title, prior: @prior.keys(), steps: @steps }
+  Lesson { title: @title, prior: @prior.keys(), period: @period, steps: @steps }
 }
 
 fn Parser.report_at(edit self, line: Int, message: Str) {
@@ -134,6 +138,14 @@ fn Parser.set_title(edit self, title: Str) {
   if not @is_at_top("lesson") { return }
   if @title is not none { @report("the lesson already has a title") }
   @title = @heading("lesson", title).title
+}
+
+fn Parser.set_period(edit self, digits: Str) {
+  if not @is_at_top("period") { return }
+  if @has_period_line { @report("the lesson already has a period") }
+  @has_period_line = true
+  @period = Length.read(digits)
+  if @period is none { @report("the period has to be {length_rule}") }
 }
 
 // Ends the card above, and checks that a card or a choice may start here.

@@ -110,9 +110,23 @@ test "mistakes in a choice" {
 test "mistakes in the lesson as a whole" {
   expect mistakes(each("", "lesson: A\n# soon")) == ["1: the lesson has no cards"]
   expect mistakes("lesson: A\nlesson: B") == ["2: the lesson already has a title"]
-  late = each("prior", "lesson")
+  late = each("prior", "lesson", "period")
   expect mistakes("card: A\nminutes: 1\n{late}: B")
     == ["3: \"{late}:\" has to come before the first card or choice"]
+}
+
+test "a lesson may give its period, once, before its first card or choice" {
+  quiz = "card: Quiz\nminutes: 10\n"
+  expect parse("PERIOD : 45\nlesson: A\n{quiz}").period == Length { minutes: 45 }
+  expect mistakes("period: 45\nperiod: 45\n{quiz}") == ["2: the lesson already has a period"]
+  expect mistakes(
+    "choice: A\n{each("period: 45\noption: B", "option: B\nperiod: 45")}\noption: C\nend"
+  ).map(each => each.cut(' ').1 else "")
+    == [`"period:" has to come before the first card or choice`]
+
+  wrong = "1: the period has to be a whole number of minutes from 1 to 1440"
+  expect mistakes("period: {each("", "0", "1441", "45 min", "45 # bell")}\n{quiz}") == [wrong]
+  expect mistakes("period: 0\nperiod: 45\n{quiz}") == [wrong, "2: the lesson already has a period"]
 }
 
 test "a card's line after an option or an end doesn't go to the card before it" {

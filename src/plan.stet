@@ -70,6 +70,7 @@ fn overview(title: Str, lesson: Lesson) -> List<Text> {
   rows.push("=".repeat(page_width))
   rows.push("Shortest running time: {time.shortest} min")
   rows.push("Longest running time:  {time.longest} min")
+  if lesson.period is some(length) { rows.push("Class period:          {length.minutes} min") }
   rows.append(labeled("Prior knowledge:       ", prior, page_width))
   rows
 }

@@ -119,6 +119,11 @@ test "a plan shows a choice's later options, and all that a card needs, teaches 
     """
 }
 
+test "the period comes under the longest running time" {
+  expect plan_for("period: 40\ncard: Quiz\nminutes: 10")
+    .contains("Longest running time:  10 min\nClass period:          40 min\nPrior knowledge:")
+}
+
 test "options are lettered like a spreadsheet's columns" {
   expect [0, 25, 26, 27, 701, 702].map(n => letters(n)) == ["A", "Z", "AA", "AB", "ZZ", "AAA"]
 }

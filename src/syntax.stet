@@ -4,7 +4,18 @@ import ./lesson { Concept }
 
 part proofs/syntax
 
-pub type Keyword = lesson | prior | card | minutes | needs | teaches | note | choice | option | end
+pub type Keyword =
+  | lesson
+  | prior
+  | period
+  | card
+  | minutes
+  | needs
+  | teaches
+  | note
+  | choice
+  | option
+  | end
 
 // A line such as `needs: mass, volume`.
 pub data Entry { keyword: Keyword, value: Text }

@@ -2,7 +2,12 @@
 part of parser
 
 spec fn Parser.meaning(self) -> Meaning {
-  Meaning { title: @title, prior: @prior.keys(), marks: @closed_marks() + card_marks(@card) }
+  Meaning {
+    title: @title,
+    prior: @prior.keys(),
+    period: @period?.minutes,
+    marks: @closed_marks() + card_marks(@card),
+  }
 }
 
 // All but the open card.
@@ -36,6 +41,7 @@ spec fn has_room(choices: [OpenChoice]) -> Bool {
 // Whatever is open has somewhere to go, so closing it won't drop it.
 spec fn Parser.is_orderly(self) -> Bool {
   @choices.size <= max_nesting
+    and (@has_period_line or @period is none)
     and (@has_steps or (@steps.size == 0 and @choices.size == 0 and @card is none))
     and (@choices.size == 0 or has_room(@choices[..@choices.size - 1]))
     and if @card is some(card) { not card.is_damaged and has_room(@choices) }
