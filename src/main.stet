@@ -9,6 +9,7 @@ import ./lesson { Concept }
 import ./parser { Mistake }
 import ./plan
 import ./report
+import ./schedule { Overrun }
 import ./syntax
 
 // Prints a lesson's plan, if every path through it teaches each concept before it's needed.
@@ -19,7 +20,7 @@ data Options {
 
 Options is cli.Cli { file as "FILE", prior as "--prior CONCEPTS" }
 
-const exit_gaps: u8 = 1
+const exit_rejected: u8 = 1
 const exit_bad_input: u8 = 2
 const exit_output_lost: u8 = 3
 
@@ -43,13 +44,17 @@ fn main() -> u8 {
   // The lesson's verdict is always acted on, and the exit code says what it was.
   claim after parser.parse(_, _) returned lesson { gaps.check(lesson) called }
   claim after parser.parse(_, _) failed _ { report_mistakes called }
-  claim after gaps.check(_) returned :sound(_) { io.write_stdout called }
-  claim after gaps.check(_) returned :unsound(found) { report_gaps(found: found) called }
+  claim after gaps.check(_) returned :sound(_) {
+    io.write_stdout called or any reject(overrun: overrun) returned _ { overrun is not none }
+  }
+
+  claim after gaps.check(_) returned :unsound(found) { reject(found: found) called }
+  claim after schedule.find_overrun(_, _) returned some(found) { reject(overrun: found) called }
   claim if io.write_stdout called {
     result == if io.write_stdout returned _ { 0 } else { 3 }
   }
 
-  claim if report_gaps called { result == 1 }
+  claim if reject called { result == 1 }
   claim if report_mistakes called { result == 2 }
 
   // A script can trust exit code 0: the plan was written, or else cli answered --help.
@@ -72,9 +77,16 @@ fn main() -> u8 {
 
   file_name = options.file.text()
   lesson = parser.parse(file, prior) catch e { return report_mistakes(file_name, e.all) }
+  overrun = if lesson.period is some(length) {
+    schedule.find_overrun(lesson.steps, length)
+  } else {
+    none
+  }
+
   match gaps.check(lesson) {
-    :sound(sound) => print_plan(sound)
-    :unsound(found) => report_gaps(file_name, found, report.Sources.of(lesson))
+    :sound(sound) if overrun is none => print_plan(sound)
+    :sound(_) => reject(file_name, [], report.Sources.of(lesson), overrun)
+    :unsound(found) => reject(file_name, found, report.Sources.of(lesson), overrun)
   }
 }
 
@@ -107,12 +119,17 @@ fn report_mistakes(file_name: Str, mistakes: [Mistake]) -> u8 {
   exit_bad_input
 }
 
-fn report_gaps(file_name: Str, found: [Gap], sources: report.Sources) -> u8 {
+fn reject(file_name: Str, found: [Gap], sources: report.Sources, overrun: Overrun?) -> u8 {
   claim every gap in found {
     any io.print_error(text) returned _ { text == report.gap(file_name, gap, sources) + "\n" }
   }
 
+  claim if overrun is some(too_long) {
+    any io.print_error(text) returned _ { text == report.overrun(file_name, too_long) + "\n" }
+  }
+
   for gap in found { io.print_error(report.gap(file_name, gap, sources) + "\n") }
-  io.print_error(report.conclusion(found.size, "gap"))
-  exit_gaps
+  if overrun is some(too_long) { io.print_error(report.overrun(file_name, too_long) + "\n") }
+  io.print_error(report.conclusion(found.size, "gap", is_too_long: overrun is not none))
+  exit_rejected
 }

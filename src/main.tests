@@ -362,6 +362,79 @@ test "a pasted name that differs in its capitals is suggested in its plain form"
   })
 }
 
+test "a lesson that can't fit is refused, with the picks of a quickest path" with scenarios {
+  with_lesson("period: 24\n{example}", () => {
+    stderr = """
+      in: the lesson takes at least 25 min, but the period is 24 min
+        These choices make a quickest path:
+          1. At "How to explore density" (line 10), pick "Demonstration" (line 23).
+
+      No plan was printed: the lesson doesn't fit the period.
+
+      """
+    expect run_command("in") == CommandResult { exit_code: 1, stderr }
+    expect run_command("-", input: "period: 25\n{example}").exit_code == 0
+  })
+}
+
+test "sixty choices that can't fit are refused, with the first of each tie" with scenarios {
+  var lesson = "period: 119\n", picks = ""
+  for n in 1..=60 {
+    lesson.add("choice: C{n}\noption: Slow{n}\ncard: a\nminutes: 3\n")
+    lesson.add("option: Quick{n}\ncard: b\nminutes: 2\noption: Same{n}\ncard: c\nminutes: 2\nend\n")
+    picks.add("    {n}. At \"C{n}\" (line {11 * n - 9}), pick \"Quick{n}\" (line {11 * n - 5}).\n")
+  }
+
+  with_lesson(lesson, () => {
+    outcome = run_command("in")
+    expect outcome.exit_code == 1 and outcome.stdout == ""
+    expect outcome.stderr.contains("at least 120 min, but the period is 119 min")
+    expect outcome.stderr.contains("path:\n{picks}\n")
+  })
+}
+
+test "a gap is found on a path that's too long" with scenarios {
+  lesson = """
+    period: 20
+    choice: Activity
+      option: Long lab
+        card: Titrate
+          minutes: 45
+          needs: molarity
+      option: Video
+        card: Watch
+          minutes: 10
+    end
+    """
+  with_lesson(lesson, () => {
+    outcome = run_command("in")
+    expect outcome.exit_code == 1 and outcome.stdout == ""
+    expect outcome.stderr.contains(`needs "molarity"`) and outcome.stderr.ends_with("has 1 gap.\n")
+  })
+}
+
+test "gaps are reported ahead of the length, and syntax errors instead of both" with scenarios {
+  lesson = "period: 9\ncard: Quiz\nminutes: 10\nneeds: x\n"
+  with_lesson(lesson, () => {
+    stderr = """
+      in:2: card "Quiz" needs "x" before it's taught
+        No choice comes before this card, so every path has this gap.
+        No card teaches it. If students already know it, list it under "prior:".
+
+      in: the lesson takes at least 10 min, but the period is 9 min
+        It has no choices, so there's only one path.
+
+      No plan was printed: the lesson has 1 gap and doesn't fit the period.
+
+      """
+    expect run_command("in") == CommandResult { exit_code: 1, stderr }
+    expect run_command("-", input: lesson + "end") == CommandResult {
+      exit_code: 2,
+      stderr: "-:5: there's no choice to end\nNo plan was printed: the lesson has 1 syntax error.\n",
+    }
+  })
+}
+
 type Place = prior | needs | teaches | command_line
 
 fn reading(list: Str, place: Place) -> Reading {

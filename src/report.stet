@@ -1,8 +1,10 @@
-// Words the reasons why a plan wasn't printed. Each starts with FILE:LINE, which editors can open.
+// Words the reasons why a plan wasn't printed. One that has a line starts with FILE:LINE, which
+// editors can open.
 import unicode
 import ./gaps { Gap }
-import ./lesson { Card, Concept, Heading, Lesson, all_cards }
+import ./lesson { Card, Concept, Heading, Lesson, Pick, all_cards }
 import ./parser { Mistake }
+import ./schedule { Overrun }
 
 pub fn mistake(file_name: Str, found: Mistake) -> Text {
   "{file_name}:{found.line}: {found.message}"
@@ -19,12 +21,32 @@ pub fn gap(file_name: Str, found: Gap, sources: Sources) -> Text {
     rows.push("  These choices expose the gap:")
   }
 
-  for index, pick in found.picks {
+  rows.append(pick_rows(found.picks))
+  rows.push("  {sources.hint(found.need.concept)}")
+  rows.join("\n")
+}
+
+pub fn overrun(file_name: Str, found: Overrun) -> Text {
+  var rows: List<Text> = [
+    "{file_name}: the lesson takes at least {found.shortest} min, but the period is {found.period.minutes} min",
+  ]
+  if found.picks.is_empty() {
+    rows.push("  It has no choices, so there's only one path.")
+  } else {
+    rows.push("  These choices make a quickest path:")
+  }
+
+  rows.append(pick_rows(found.picks))
+  rows.join("\n")
+}
+
+fn pick_rows(picks: [Pick]) -> List<Text> {
+  var rows = List<Text>()
+  for index, pick in picks {
     rows.push("    {index + 1}. At {cite(pick.choice)}, pick {cite(pick.option)}.")
   }
 
-  rows.push("  {sources.hint(found.need.concept)}")
-  rows.join("\n")
+  rows
 }
 
 // Where a lesson's concepts come from, for suggesting how to close a gap.
@@ -84,6 +106,9 @@ fn Sources.hint(self, concept: Concept) -> Text {
 
 fn cite(heading: Heading) -> Text { "\"{heading.title}\" (line {heading.line})" }
 
-pub fn conclusion(count: Int, noun: Str) -> Text {
-  "No plan was printed: the lesson has {count.with_noun(noun)}."
+pub fn conclusion(count: Int, noun: Str, is_too_long: Bool = false) -> Text {
+  var reasons = List<Text>()
+  if count > 0 { reasons.push("has {count.with_noun(noun)}") }
+  if is_too_long { reasons.push("doesn't fit the period") }
+  "No plan was printed: the lesson {reasons.join(" and ")}."
 }

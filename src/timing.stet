@@ -7,7 +7,7 @@ part proofs/timing
 // The minutes that the quickest and the slowest paths take.
 pub data RunningTime { shortest: Int, longest: Int }
 
-spec fn minutes_on(steps: [Step], picks: [Pick]) -> Int {
+pub spec fn minutes_on(steps: [Step], picks: [Pick]) -> Int {
   cards_on(steps, picks).sum(card => Int(card.minutes))
 }
 
@@ -73,4 +73,28 @@ pub fn of_choice(choice: Choice) -> RunningTime {
 
   proof choice_bounds(choice, time.shortest, time.longest)
   time
+}
+
+// The picks lead through the steps, and no others do so sooner.
+spec fn is_quickest(steps: [Step], picks: [Pick]) -> Bool {
+  is_path(steps, picks) and every route: Route {
+    if is_path(steps, route.picks) { minutes_on(steps, picks) <= minutes_on(steps, route.picks) }
+  }
+}
+
+// Where options tie, it takes the first.
+pub fn quickest_picks(steps: [Step]) -> List<Pick> {
+  claim is_quickest(steps, result)
+
+  var picks = List<Pick>()
+  for step in steps {
+    :choice(choice) = step else continue
+    times = choice.options.map(option => of_steps(option.steps).shortest)
+    index = times.find_min_by(time => time) else panic("a choice has options")
+    option = choice.options[index]
+    picks.push(Pick { choice: choice.heading, option: option.heading, index })
+    picks.append(quickest_picks(option.steps))
+  }
+
+  picks
 }
