@@ -47,6 +47,7 @@ None.
 - Even then, a `Pick by:`, `Too long:` or `End by:` row stays on the page with its heading or title, or
   with the last row of one that can't fit on a page with it.
 - A period is written in digits alone, so `045` is 45, and `+45` and `45 min` are refused.
+- If `--period` or `--start` is repeated, each value has to be correct, and the last one is used.
 - The file's syntax errors are reported ahead of a `--start` that has no period, and that's reported
   ahead of any gaps.
 - A period of 1440 minutes ends at the clock time at which it began, as in `9:05-9:05`.

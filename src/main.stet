@@ -1,4 +1,4 @@
-// lessonplan FILE [--prior CONCEPTS]...
+// lessonplan FILE [--prior CONCEPTS]... [--period N] [--start H:MM]
 //
 // Prints a lesson's plan on standard output, or else the reasons why not on standard error.
 import cli
@@ -7,6 +7,7 @@ import system
 import ./gaps { Gap, SoundLesson }
 import ./lesson { Concept }
 import ./parser { Mistake }
+import ./period { ClockTime, Length, Period }
 import ./plan
 import ./report
 import ./schedule { Overrun }
@@ -14,11 +15,15 @@ import ./syntax
 
 // Prints a lesson's plan, if every path through it teaches each concept before it's needed.
 data Options {
-  file: cli.FileOrDash,  // the lesson, or - for standard input
-  prior: List<Text>,     // what this class also knows, with commas between concepts
+  file: cli.FileOrDash,    // the lesson, or - for standard input
+  prior: List<Text>,       // what this class also knows, with commas between concepts
+  period: List<Length>,    // the class period's minutes, in place of the file's
+  start: List<ClockTime>,  // when the period begins, on a 24-hour clock
 }
 
-Options is cli.Cli { file as "FILE", prior as "--prior CONCEPTS" }
+Options is cli.Cli {
+  file as "FILE", prior as "--prior CONCEPTS", period as "--period N", start as "--start H:MM"
+}
 
 const exit_rejected: u8 = 1
 const exit_bad_input: u8 = 2
@@ -29,7 +34,7 @@ const exit_output_lost: u8 = 3
 claim never uses Stdout except [io.write_stdout, cli.read, cli.report]
 
 claim before io.write_stdout(output) {
-  any plan.render(sound) returned text {
+  any plan.render(sound, _) returned text {
     output == text.bytes and any parser.parse(_, _) returned lesson { sound.lesson == lesson }
   }
 }
@@ -42,7 +47,10 @@ claim before parser.parse(file, prior) {
 
 fn main() -> u8 {
   // The lesson's verdict is always acted on, and the exit code says what it was.
-  claim after parser.parse(_, _) returned lesson { gaps.check(lesson) called }
+  claim after parser.parse(_, _) returned lesson {
+    gaps.check(lesson) called or ask_for_period called
+  }
+
   claim after parser.parse(_, _) failed _ { report_mistakes called }
   claim after gaps.check(_) returned :sound(_) {
     io.write_stdout called or any reject(overrun: overrun) returned _ { overrun is not none }
@@ -55,7 +63,7 @@ fn main() -> u8 {
   }
 
   claim if reject called { result == 1 }
-  claim if report_mistakes called { result == 2 }
+  claim if report_mistakes called or ask_for_period called { result == 2 }
 
   // A script can trust exit code 0: the plan was written, or else cli answered --help.
   claim if result == 0 { io.write_stdout returned _ or cli.report returned 0 }
@@ -77,14 +85,20 @@ fn main() -> u8 {
 
   file_name = options.file.text()
   lesson = parser.parse(file, prior) catch e { return report_mistakes(file_name, e.all) }
-  overrun = if lesson.period is some(length) {
-    schedule.find_overrun(lesson.steps, length)
+
+  // These options are lists so that each value is checked, though only the last is used.
+  start = options.start.last()
+  period = (options.period.last() else lesson.period).map(length => Period { length, start })
+  if period is none and start is not none { return ask_for_period() }
+
+  overrun = if period is some(given) {
+    schedule.find_overrun(lesson.steps, given.length)
   } else {
     none
   }
 
   match gaps.check(lesson) {
-    :sound(sound) if overrun is none => print_plan(sound)
+    :sound(sound) if overrun is none => print_plan(sound, period)
     :sound(_) => reject(file_name, [], report.Sources.of(lesson), overrun)
     :unsound(found) => reject(file_name, found, report.Sources.of(lesson), overrun)
   }
@@ -101,8 +115,14 @@ fn read_prior(arguments: [Text]) -> List<Concept> {
   concepts.keys()
 }
 
-fn print_plan(sound: SoundLesson) -> u8 {
-  io.write_stdout(plan.render(sound)) catch e {
+fn ask_for_period() -> u8 {
+  cli.report(
+    cli.invalid("lessonplan", "--start needs a period; give --period or a \"period:\" line")
+  )
+}
+
+fn print_plan(sound: SoundLesson, period: Period?) -> u8 {
+  io.write_stdout(plan.render(sound, period)) catch e {
     return io.report(exit_output_lost, "lessonplan: the plan is incomplete: {e}")
   }
 

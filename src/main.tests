@@ -435,6 +435,56 @@ test "gaps are reported ahead of the length, and syntax errors instead of both" 
   })
 }
 
+test "--period wins over the file's line, whether it's longer or shorter" with scenarios {
+  with_lesson("period: 40\n{example}", () => {
+    expect run_command("in --period 45").stdout.contains("Class period:          45 min\n")
+    expect run_command("in --period 1 --period 45") == run_command("in --period 45")
+    expect run_command("- --period 25", input: "period: 24\n{example}").exit_code == 0
+    expect run_command("in --start 9:05").stdout.contains("period:          40 min, 9:05-9:45\n")
+
+    refused = run_command("in --period 24")
+    expect refused.exit_code == 1 and refused.stdout == ""
+    expect refused.stderr.starts_with(
+      "in: the lesson takes at least 25 min, but the period is 24 min"
+    )
+  })
+}
+
+test "the file's period has to be correct, even with --period" with scenarios {
+  with_lesson("period: 0\ncard: Quiz\n  minutes: 10\n", () => {
+    stderr = """
+      in:1: the period has to be a whole number of minutes from 1 to 1440
+      No plan was printed: the lesson has 1 syntax error.
+
+      """
+    expect run_command("in {each("--period 30", "--start 9:05")}")
+      == CommandResult { exit_code: 2, stderr }
+  })
+}
+
+test "a bad period or start is a wrong command line" with scenarios {
+  with_lesson("period: 40\n{example}", () => {
+    for value in ["0", "1441", "+45", "-5", "45.0", "4_5", "''", "0 --period 45"] {
+      stderr =
+        "lessonplan: --period must be a whole number of minutes from 1 to 1440 (see --help)\n"
+      expect run_command("in --period {value}") == CommandResult { exit_code: 2, stderr }
+    }
+
+    for value in ["24:00", "9:5", "9", "''", "9 --start 9:05"] {
+      stderr = "lessonplan: --start must be a time from 0:00 to 23:59, like 9:05 (see --help)\n"
+      expect run_command("in --start {value}") == CommandResult { exit_code: 2, stderr }
+    }
+  })
+}
+
+test "--start with no period asks for one, even if the lesson has a gap" with scenarios {
+  with_lesson(example + each("", "needs: x"), () => {
+    stderr =
+      "lessonplan: --start needs a period; give --period or a \"period:\" line (see --help)\n"
+    expect run_command("in --start 9:05") == CommandResult { exit_code: 2, stderr }
+  })
+}
+
 type Place = prior | needs | teaches | command_line
 
 fn reading(list: Str, place: Place) -> Reading {

@@ -52,3 +52,26 @@ pub fn gaps_by_trying(lesson: Lesson) -> List<Gap> {
 pub fn times_by_trying(steps: [Step]) -> List<Int> {
   all_walks(steps).map(walk => walk.visits.sum(visit => Int(visit.card.minutes)))
 }
+
+// What the paths through one card or option take.
+pub data Trial {
+  whole: Int,  // the quickest whole path through it
+  rest: Int,   // the quickest way to finish, from the card's end or from picking the option
+}
+
+// Follows every path, and notes what's left of it at each card and pick. The keys are their lines.
+pub fn trials(steps: [Step]) -> Map<Int, Trial> {
+  var best = Map<Int, Trial>()
+  for walk in all_walks(steps) {
+    cards = walk.visits.map(visit => visit.card)
+    whole = cards.sum(card => Int(card.minutes))
+    for heading in cards.map(card => card.heading) + walk.picks.map(pick => pick.option) {
+      // A path only ever goes down the file.
+      rest = cards.filter(card => card.heading.line > heading.line).sum(card => Int(card.minutes))
+      edit trial = best.get_or_insert(heading.line, Trial { whole, rest })
+      trial = Trial { whole: min(trial.whole, whole), rest: min(trial.rest, rest) }
+    }
+  }
+
+  best
+}

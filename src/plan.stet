@@ -3,6 +3,7 @@ import ./gaps { SoundLesson }
 import ./lesson { Card, Choice, Lesson, Option, Step }
 import ./outline { Mark }
 import ./paper { Block, labeled, page_width, rows_of, with_figure }
+import ./period { Period }
 import ./timing { RunningTime }
 
 part proofs/plan
@@ -52,25 +53,25 @@ spec fn is_plan_of(text: [u8], marks: [Mark]) -> Bool {
 }
 
 // Taking a SoundLesson is what keeps a lesson that has a gap from being printed.
-pub fn render(sound: SoundLesson) -> Text {
+pub fn render(sound: SoundLesson, period: Period?) -> Text {
   // Every card, choice and option is there, in order.
   claim is_plan_of(result, outline.of_steps(sound.lesson.steps))
 
   lesson = sound.lesson
   title = lesson.title else "Lesson plan"
-  var layout = Layout { blocks: [overview(title, lesson)] }
+  var layout = Layout { blocks: [overview(title, lesson, period)] }
   layout.add_steps(lesson.steps, depth: 0)
   paper.print_pages(title, layout.blocks)
 }
 
-fn overview(title: Str, lesson: Lesson) -> List<Text> {
+fn overview(title: Str, lesson: Lesson, period: Period?) -> List<Text> {
   time = timing.of_steps(lesson.steps)
   prior = if lesson.prior.is_empty() { "none" } else { lesson.prior.join(", ") }
   var rows = labeled("", title, page_width)
   rows.push("=".repeat(page_width))
   rows.push("Shortest running time: {time.shortest} min")
   rows.push("Longest running time:  {time.longest} min")
-  if lesson.period is some(length) { rows.push("Class period:          {length.minutes} min") }
+  if period is some(given) { rows.push("Class period:          {given.describe()}") }
   rows.append(labeled("Prior knowledge:       ", prior, page_width))
   rows
 }

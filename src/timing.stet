@@ -50,7 +50,7 @@ pub fn of_steps(steps: [Step]) -> RunningTime {
   RunningTime { shortest, longest }
 }
 
-fn of_step(step: Step) -> RunningTime {
+pub fn of_step(step: Step) -> RunningTime {
   claim is_exact(result, [step])
 
   proof if step is :card(card) { one_card(card) }
