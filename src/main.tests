@@ -485,6 +485,206 @@ test "--start with no period asks for one, even if the lesson has a gap" with sc
   })
 }
 
+test "the plan says when to pick each option and end each card" with scenarios {
+  with_lesson("period: 40\n{example}", () => {
+    stdout = """
+      Why do things float?
+      ========================================================================
+      Shortest running time: 25 min
+      Longest running time:  42 min
+      Class period:          40 min
+      Prior knowledge:       mass, volume
+
+      [ ] Warm-up: heavy or light? ..................................... 5 min
+          End by:  minute 20
+          Needs:   mass
+          Note:    Pass round the cork and the steel ball.
+
+      CHOICE 1: How to explore density (pick one) ................... 8-25 min
+      |
+      +-( ) Option 1A: Lab ......................................... 15-25 min
+      |     Pick by: minute 13
+      |
+      |   [ ] Measure the blocks ...................................... 15 min
+      |       End by:  minute 28
+      |       Needs:   mass, volume
+      |       Teaches: density, displacement
+      |
+      |   CHOICE 2: Time to spare? (pick one) ....................... 0-10 min
+      |   |
+      |   +-( ) Option 2A: Yes ........................................ 10 min
+      |   |     Too long: 2 min over at best
+      |   |
+      |   |   [ ] Graph the results ................................... 10 min
+      |   |       Needs:   density
+      |   |
+      |   +-( ) Option 2B: No .......................................... 0 min
+      |   |     Pick by: minute 28
+      |   |
+      |   END OF CHOICE 2
+      |
+      +-( ) Option 1B: Demonstration ................................... 8 min
+      |     Pick by: minute 20
+      |
+      |   [ ] Soda cans in the tank .................................... 8 min
+      |       End by:  minute 28
+      |       Needs:   mass, volume
+      |       Teaches: density
+      |
+      END OF CHOICE 1
+
+      [ ] Predict what floats ......................................... 12 min
+          End by:  minute 40
+          Needs:   density
+          Teaches: buoyancy
+
+      """
+    expect run_command("in") == CommandResult { exit_code: 0, stdout }
+  })
+}
+
+test "with --start the times are on the clock, and count what follows a choice" with scenarios {
+  lesson = """
+    lesson: Slope
+    period: 60
+    choice: Homework
+      option: Go over it
+        card: Worked answers
+          minutes: 8
+      option: Collect it
+        card: Hand in
+          minutes: 2
+    end
+    choice: Meet slope
+      option: Ramp lab
+        card: Measure ramps
+          minutes: 18
+          teaches: slope
+      option: Talk
+        card: Rise over run
+          minutes: 10
+          teaches: slope
+    end
+    card: Exit ticket
+      minutes: 5
+      needs: slope
+    """
+  with_lesson(lesson, () => {
+    stdout = """
+      Slope
+      ========================================================================
+      Shortest running time: 17 min
+      Longest running time:  31 min
+      Class period:          25 min, 9:48-10:13
+      Prior knowledge:       none
+
+      CHOICE 1: Homework (pick one) .................................. 2-8 min
+      |
+      +-( ) Option 1A: Go over it ...................................... 8 min
+      |     Pick by: 9:50
+      |
+      |   [ ] Worked answers ........................................... 8 min
+      |       End by:  9:58
+      |
+      +-( ) Option 1B: Collect it ...................................... 2 min
+      |     Pick by: 9:56
+      |
+      |   [ ] Hand in .................................................. 2 min
+      |       End by:  9:58
+      |
+      END OF CHOICE 1
+
+      CHOICE 2: Meet slope (pick one) .............................. 10-18 min
+      |
+      +-( ) Option 2A: Ramp lab ....................................... 18 min
+      |     Pick by: 9:50
+      |
+      |   [ ] Measure ramps ........................................... 18 min
+      |       End by:  10:08
+      |       Teaches: slope
+      |
+      +-( ) Option 2B: Talk ........................................... 10 min
+      |     Pick by: 9:58
+      |
+      |   [ ] Rise over run ........................................... 10 min
+      |       End by:  10:08
+      |       Teaches: slope
+      |
+      END OF CHOICE 2
+
+      [ ] Exit ticket .................................................. 5 min
+          End by:  10:13
+          Needs:   slope
+
+      """
+    expect run_command("in --period 25 --start 09:48") == CommandResult { exit_code: 0, stdout }
+  })
+}
+
+test "all that's inside an option that's too long is too long, and 0:00 follows 23:59"
+    with scenarios {
+  lesson = """
+    choice: Activity
+      option: Field walk
+        card: Walk
+          minutes: 25
+        choice: Sketch?
+          option: Yes
+            card: Sketch
+              minutes: 10
+          option: No
+        end
+      option: Slides
+        card: Look
+          minutes: 15
+    end
+    card: Pack up
+      minutes: 5
+    """
+  with_lesson(lesson, () => {
+    stdout = """
+      Lesson plan
+      ========================================================================
+      Shortest running time: 20 min
+      Longest running time:  40 min
+      Class period:          20 min, 23:45-0:05
+      Prior knowledge:       none
+
+      CHOICE 1: Activity (pick one) ................................ 15-35 min
+      |
+      +-( ) Option 1A: Field walk .................................. 25-35 min
+      |     Too long: 10 min over at best
+      |
+      |   [ ] Walk .................................................... 25 min
+      |
+      |   CHOICE 2: Sketch? (pick one) .............................. 0-10 min
+      |   |
+      |   +-( ) Option 2A: Yes ........................................ 10 min
+      |   |     Too long: 20 min over at best
+      |   |
+      |   |   [ ] Sketch .............................................. 10 min
+      |   |
+      |   +-( ) Option 2B: No .......................................... 0 min
+      |   |     Too long: 10 min over at best
+      |   |
+      |   END OF CHOICE 2
+      |
+      +-( ) Option 1B: Slides ......................................... 15 min
+      |     Pick by: 23:45
+      |
+      |   [ ] Look .................................................... 15 min
+      |       End by:  0:00
+      |
+      END OF CHOICE 1
+
+      [ ] Pack up ...................................................... 5 min
+          End by:  0:05
+
+      """
+    expect run_command("in --period 20 --start 23:45") == CommandResult { exit_code: 0, stdout }
+  })
+}
+
 type Place = prior | needs | teaches | command_line
 
 fn reading(list: Str, place: Place) -> Reading {

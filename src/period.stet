@@ -59,3 +59,8 @@ pub fn Period.describe(self) -> Text {
     "{minutes} min"
   }
 }
+
+// Names one of the period's minutes, which count from 0, as in "minute 13" or "9:18".
+pub fn Period.time_at(self, minute: Int) -> Text {
+  if @start is some(start) { "{start.plus(minute)}" } else { "minute {minute}" }
+}

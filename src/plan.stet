@@ -1,9 +1,10 @@
 // Lays a lesson out as a plan, with a box to tick for each card and each option.
 import ./gaps { SoundLesson }
-import ./lesson { Card, Choice, Lesson, Option, Step }
+import ./lesson { Card, Choice, Heading, Lesson, Option, Step }
 import ./outline { Mark }
 import ./paper { Block, labeled, page_width, rows_of, with_figure }
 import ./period { Period }
+import ./schedule { Limit }
 import ./timing { RunningTime }
 
 part proofs/plan
@@ -17,8 +18,9 @@ spec fn is_drawing(rows: [Text], mark: Mark) -> Bool {
   any depth: Size {
     match mark {
       :card(facts) => any card: Card {
-        outline.facts_of(card) == facts
-          and rows == indented(card_rows(card, width_at(depth)), depth)
+        outline.facts_of(card) == facts and any cue: Cue? {
+          rows == indented(card_rows(card, cue, width_at(depth)), depth)
+        }
       }
       :choice(heading) => any choice: Choice {
         choice.heading == heading and any number: Int {
@@ -27,7 +29,9 @@ spec fn is_drawing(rows: [Text], mark: Mark) -> Bool {
       }
       :option(heading) => any option: Option {
         option.heading == heading and any name: Text {
-          rows == indented(option_rows(name, option, width_at(depth)), depth)
+          any cue: Cue? {
+            rows == indented(option_rows(name, option, cue, width_at(depth)), depth)
+          }
         }
       }
       :end => any number: Int { rows == indented(end_rows(number), depth) }
@@ -59,7 +63,8 @@ pub fn render(sound: SoundLesson, period: Period?) -> Text {
 
   lesson = sound.lesson
   title = lesson.title else "Lesson plan"
-  var layout = Layout { blocks: [overview(title, lesson, period)] }
+  timetable = period.map(given => Timetable.of(lesson.steps, given))
+  var layout = Layout { blocks: [overview(title, lesson, period)], timetable }
   layout.add_steps(lesson.steps, depth: 0)
   paper.print_pages(title, layout.blocks)
 }
@@ -74,6 +79,39 @@ fn overview(title: Str, lesson: Lesson, period: Period?) -> List<Text> {
   if period is some(given) { rows.push("Class period:          {given.describe()}") }
   rows.append(labeled("Prior knowledge:       ", prior, page_width))
   rows
+}
+
+// What the plan says about the period, right under a card's title or an option's heading.
+data Cue { label: Text, text: Text }
+
+type Timetable {
+  period: Period,
+  limits: Map<Int, Limit>,  // by the line of the card or the option
+}
+
+fn Timetable.of(steps: [Step], period: Period) -> Timetable {
+  deadlines = schedule.deadlines(steps, period.length)
+  Timetable { period, limits: Map.of(deadlines, each => (each.heading.line, each.limit)) }
+}
+
+fn Timetable.limit(self, heading: Heading) -> Limit {
+  @limits.get(heading.line) else panic("every card and option has a deadline")
+}
+
+fn Timetable.card_cue(self, card: Card) -> Cue? {
+  :latest(minute) = @limit(card.heading) else return none
+  Cue { label: "End by:  ", text: @period.time_at(minute) }
+}
+
+fn Timetable.option_cue(self, option: Option) -> Cue {
+  match @limit(option.heading) {
+    :latest(minute) => Cue { label: "Pick by: ", text: @period.time_at(minute) }
+    :over(excess) => Cue { label: "Too long: ", text: "{excess} min over at best" }
+  }
+}
+
+fn cue_rows(cue: Cue?, width: Int) -> List<Text> {
+  if cue is some(given) { labeled("    {given.label}", given.text, width) } else { [] }
 }
 
 fn minutes(time: RunningTime) -> Text {
@@ -100,8 +138,9 @@ fn timed(label: Str, title: Str, time: RunningTime, width: Int) -> List<Text> {
   with_figure(labeled(label, title, width), minutes(time), width)
 }
 
-fn card_rows(card: Card, width: Int) -> List<Text> {
+fn card_rows(card: Card, cue: Cue?, width: Int) -> List<Text> {
   var rows = with_figure(labeled("[ ] ", card.heading.title, width), "{card.minutes} min", width)
+  rows.append(cue_rows(cue, width))
   if not card.needs.is_empty() {
     rows.append(labeled("    Needs:   ", card.needs.join(", "), width))
   }
@@ -122,9 +161,10 @@ fn choice_rows(number: Int, choice: Choice, width: Int) -> List<Text> {
 fn end_rows(number: Int) -> List<Text> { ["|", "END OF CHOICE {number}"] }
 
 // The option's first row branches off its choice's line, which carries on beside any others.
-fn option_rows(name: Str, option: Option, width: Int) -> List<Text> {
+fn option_rows(name: Str, option: Option, cue: Cue?, width: Int) -> List<Text> {
   time = timing.of_steps(option.steps)
   var rows = timed("( ) Option {name}: ", option.heading.title, time, width - 2)
+  rows.append(cue_rows(cue, width - 2))
   for index, edit row in rows {
     row.insert(0, if index == 0 { "+-" } else { "| " })
   }
@@ -134,6 +174,7 @@ fn option_rows(name: Str, option: Option, width: Int) -> List<Text> {
 
 type Layout {
   blocks: List<Block>,
+  timetable: Timetable?,
   choice_count: Int = 0,
   // The last rows are a heading, which mustn't be left alone at the foot of a page.
   keeps_with_next: Bool = false,
@@ -173,7 +214,8 @@ fn Layout.add_steps(edit self, steps: [Step], depth: Size) {
     @start_block("", depth)
     match step {
       :card(card) => {
-        @add(card_rows(card, width_at(depth)), depth, proof_only(:card(outline.facts_of(card))))
+        rows = card_rows(card, @timetable?.card_cue(card), width_at(depth))
+        @add(rows, depth, proof_only(:card(outline.facts_of(card))))
       }
       :choice(choice) => @add_choice(choice, depth)
     }
@@ -192,7 +234,8 @@ fn Layout.add_choice(edit self, choice: Choice, depth: Size) {
       == old @shown + [:choice(choice.heading)] + outline.of_options(choice.options[..index])
 
     @start_block("|", depth)
-    rows = option_rows("{number}{letters(index)}", option, width_at(depth))
+    cue = @timetable?.option_cue(option)
+    rows = option_rows("{number}{letters(index)}", option, cue, width_at(depth))
     @add(rows, depth, proof_only(:option(option.heading)))
     @keeps_with_next = not option.steps.is_empty()
     @add_steps(option.steps, depth + 1)

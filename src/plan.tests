@@ -124,6 +124,13 @@ test "the period comes under the longest running time" {
     .contains("Longest running time:  10 min\nClass period:          40 min\nPrior knowledge:")
 }
 
+test "a row about the period wraps as a note does" {
+  deep = "choice: A\noption: B\noption: C\n".repeat(9) + "card: D\nminutes: 4294967295\n"
+  margin = "|   ".repeat(8)
+  expect plan_for("period: 5\n{deep}" + "end\n".repeat(9))
+    .contains("\n{margin}|     Too long: 4294967290 min over at\n{margin}|               best\n")
+}
+
 test "options are lettered like a spreadsheet's columns" {
   expect [0, 25, 26, 27, 701, 702].map(n => letters(n)) == ["A", "Z", "AA", "AB", "ZZ", "AAA"]
 }
