@@ -55,9 +55,36 @@ pub fn with_figure(take rows: List<Text>, figure: Str, width: Int) -> List<Text>
 }
 
 // Rows that belong on one page.
-pub type Block = List<Text>
+pub data Block {
+  rows: List<Text> = [],
+  // If they're too many for that, these runs of them still stay whole. Each key is where a run
+  // starts, and its value is how many rows the run has.
+  runs: Map<Int, Int> = Map(),
+}
 
-pub spec fn rows_of(blocks: [Block]) -> [Text] { blocks.flat_map(block => block) }
+// The rows of a heading, and then some that have to stay on its page. If no page could hold them
+// all, they stay with its last row.
+pub fn Block.tied(take heading: List<Text>, under: [Text]) -> Block {
+  var runs = Map<Int, Int>()
+  if not under.is_empty() {
+    runs[0] = heading.size + under.size
+    runs[heading.size - 1] = 1 + under.size
+  }
+
+  heading.extend(under)
+  Block { rows: heading, runs }
+}
+
+pub fn Block.append(edit self, take other: Block) {
+  claim @rows == old @rows + (old other).rows
+
+  for start, size in other.runs { @runs[@rows.size + start] = size }
+  @rows.append(other.rows)
+}
+
+pub spec fn rows_of(blocks: [Block]) -> [Text] { blocks.flat_map(block => block.rows) }
+
+spec fn rows_on(pages: [List<Text>]) -> [Text] { pages.flat_map(page => page) }
 
 // The text has each of the rows and its line end, in order.
 pub spec fn has_rows(text: [u8], rows: [Text]) -> Bool {
@@ -69,17 +96,19 @@ pub spec fn has_rows(text: [u8], rows: [Text]) -> Bool {
 
 // Starts a new page for a block that doesn't fit. Only one that's taller than a page is split.
 fn paginate(blocks: [Block], height: Int) -> List<List<Text>> {
-  claim rows_of(result) == rows_of(blocks)
+  claim rows_on(result) == rows_of(blocks)
 
   var pages = List<List<Text>>(), page = List<Text>()
   for at, block in blocks {
-    invariant rows_of(pages) + page == rows_of(blocks[..at])
+    invariant rows_on(pages) + page == rows_of(blocks[..at])
 
-    if block.size <= height < page.size + block.size { pages.push(replace(edit page, [])) }
-    for index, row in block {
-      invariant rows_of(pages) + page == rows_of(blocks[..at]) + block[..index]
+    size = block.rows.size
+    if size <= height < page.size + size { pages.push(replace(edit page, [])) }
+    for index, row in block.rows {
+      invariant rows_on(pages) + page == rows_of(blocks[..at]) + block.rows[..index]
 
-      if page.size == height { pages.push(replace(edit page, [])) }
+      breaks_run = block.runs.get(index) is some(run) and run <= height < page.size + run
+      if page.size == height or breaks_run { pages.push(replace(edit page, [])) }
       page.push(row)
     }
   }
@@ -95,7 +124,7 @@ pub fn print_pages(title: Str, blocks: [Block]) -> Text {
   pages = paginate(blocks, page_height - 1)
   var text = ""
   for index, page in pages {
-    invariant has_rows(text, rows_of(pages[..index]))
+    invariant has_rows(text, rows_on(pages[..index]))
 
     if index > 0 {
       number = "  Page {index + 1} of {pages.size}"
@@ -103,9 +132,9 @@ pub fn print_pages(title: Str, blocks: [Block]) -> Text {
     }
 
     for at, row in page {
-      invariant has_rows(text, rows_of(pages[..index]) + page[..at])
+      invariant has_rows(text, rows_on(pages[..index]) + page[..at])
 
-      proof one_more_row(text, rows_of(pages[..index]) + page[..at], row)
+      proof one_more_row(text, rows_on(pages[..index]) + page[..at], row)
       text.add("{row}\n")
     }
   }

@@ -22,16 +22,28 @@ test "a figure ends at the right edge" {
   expect with_figure(["Lab four"], "5 min", 16) == ["Lab four", "    ...... 5 min"]
 }
 
+fn paged(blocks: [List<Text>], height: Int) -> List<List<Text>> {
+  paginate(blocks.map(rows => Block { rows }), height)
+}
+
 test "a block moves to the next page whole, unless no page could hold it" {
-  expect paginate([["a", "b"], ["c"]], 3) == [["a", "b", "c"]]
-  expect paginate([["a", "b"], ["c", "d"]], 3) == [["a", "b"], ["c", "d"]]
-  expect paginate([["a"], ["b", "c", "d"]], 3) == [["a"], ["b", "c", "d"]]
-  expect paginate([["a"], ["b", "c", "d", "e"]], 3) == [["a", "b", "c"], ["d", "e"]]
+  expect paged([["a", "b"], ["c"]], 3) == [["a", "b", "c"]]
+  expect paged([["a", "b"], ["c", "d"]], 3) == [["a", "b"], ["c", "d"]]
+  expect paged([["a"], ["b", "c", "d"]], 3) == [["a"], ["b", "c", "d"]]
+  expect paged([["a"], ["b", "c", "d", "e"]], 3) == [["a", "b", "c"], ["d", "e"]]
+}
+
+test "in a block that no page could hold, tied rows stay with their heading, or its last row" {
+  var block = Block { rows: ["a", "b"] }
+  block.append(Block.tied(["c", "d"], ["e"]))
+  expect paginate([block], 5) == [["a", "b", "c", "d", "e"]]
+  expect paginate([block], each(3, 4)) == [["a", "b"], ["c", "d", "e"]]
+  expect paginate([block], 2) == [["a", "b"], ["c"], ["d", "e"]]
 }
 
 test "pages hold every row in order, and none is too tall" (blocks: List<Block>, room: u8) {
   height = 1 + Int(room) % 6
   pages = paginate(blocks, height)
   expect pages.all(page => page.size <= height)
-  expect pages.flat_map(page => page) == blocks.flat_map(block => block)
+  expect pages.flat_map(page => page) == blocks.flat_map(block => block.rows)
 }

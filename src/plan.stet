@@ -19,7 +19,7 @@ spec fn is_drawing(rows: [Text], mark: Mark) -> Bool {
     match mark {
       :card(facts) => any card: Card {
         outline.facts_of(card) == facts and any cue: Cue? {
-          rows == indented(card_rows(card, cue, width_at(depth)), depth)
+          rows == indented(card_block(card, cue, width_at(depth)).rows, depth)
         }
       }
       :choice(heading) => any choice: Choice {
@@ -30,7 +30,7 @@ spec fn is_drawing(rows: [Text], mark: Mark) -> Bool {
       :option(heading) => any option: Option {
         option.heading == heading and any name: Text {
           any cue: Cue? {
-            rows == indented(option_rows(name, option, cue, width_at(depth)), depth)
+            rows == indented(option_block(name, option, cue, width_at(depth)).rows, depth)
           }
         }
       }
@@ -64,7 +64,7 @@ pub fn render(sound: SoundLesson, period: Period?) -> Text {
   lesson = sound.lesson
   title = lesson.title else "Lesson plan"
   timetable = period.map(given => Timetable.of(lesson.steps, given))
-  var layout = Layout { blocks: [overview(title, lesson, period)], timetable }
+  var layout = Layout { blocks: [Block { rows: overview(title, lesson, period) }], timetable }
   layout.add_steps(lesson.steps, depth: 0)
   paper.print_pages(title, layout.blocks)
 }
@@ -138,19 +138,19 @@ fn timed(label: Str, title: Str, time: RunningTime, width: Int) -> List<Text> {
   with_figure(labeled(label, title, width), minutes(time), width)
 }
 
-fn card_rows(card: Card, cue: Cue?, width: Int) -> List<Text> {
-  var rows = with_figure(labeled("[ ] ", card.heading.title, width), "{card.minutes} min", width)
-  rows.append(cue_rows(cue, width))
+fn card_block(card: Card, cue: Cue?, width: Int) -> Block {
+  title = with_figure(labeled("[ ] ", card.heading.title, width), "{card.minutes} min", width)
+  var block = Block.tied(title, cue_rows(cue, width))
   if not card.needs.is_empty() {
-    rows.append(labeled("    Needs:   ", card.needs.join(", "), width))
+    block.rows.append(labeled("    Needs:   ", card.needs.join(", "), width))
   }
 
   if not card.teaches.is_empty() {
-    rows.append(labeled("    Teaches: ", card.teaches.join(", "), width))
+    block.rows.append(labeled("    Teaches: ", card.teaches.join(", "), width))
   }
 
-  for note in card.notes { rows.append(labeled("    Note:    ", note, width)) }
-  rows
+  for note in card.notes { block.rows.append(labeled("    Note:    ", note, width)) }
+  block
 }
 
 fn choice_rows(number: Int, choice: Choice, width: Int) -> List<Text> {
@@ -161,15 +161,15 @@ fn choice_rows(number: Int, choice: Choice, width: Int) -> List<Text> {
 fn end_rows(number: Int) -> List<Text> { ["|", "END OF CHOICE {number}"] }
 
 // The option's first row branches off its choice's line, which carries on beside any others.
-fn option_rows(name: Str, option: Option, cue: Cue?, width: Int) -> List<Text> {
+fn option_block(name: Str, option: Option, cue: Cue?, width: Int) -> Block {
   time = timing.of_steps(option.steps)
-  var rows = timed("( ) Option {name}: ", option.heading.title, time, width - 2)
-  rows.append(cue_rows(cue, width - 2))
-  for index, edit row in rows {
+  heading = timed("( ) Option {name}: ", option.heading.title, time, width - 2)
+  var block = Block.tied(heading, cue_rows(cue, width - 2))
+  for index, edit row in block.rows {
     row.insert(0, if index == 0 { "+-" } else { "| " })
   }
 
-  rows
+  block
 }
 
 type Layout {
@@ -185,23 +185,23 @@ type Layout {
 fn Layout.start_block(edit self, spacer: Str, depth: Size) {
   claim @shown == old @shown
 
-  if not @keeps_with_next { @blocks.push([]) }
+  if not @keeps_with_next { @blocks.push(Block {}) }
   @keeps_with_next = false
-  add_rows(edit @blocks, indented([spacer], depth))
+  add_rows(edit @blocks, Block { rows: indented([spacer], depth) })
 }
 
-fn add_rows(edit blocks: List<Block>, take rows: List<Text>) {
-  claim rows_of(blocks) == rows_of(old blocks) + old rows
+fn add_rows(edit blocks: List<Block>, take more: Block) {
+  claim rows_of(blocks) == rows_of(old blocks) + (old more).rows
 
-  blocks[blocks.size - 1].append(rows)
+  blocks[blocks.size - 1].append(more)
 }
 
-fn Layout.add(edit self, rows: [Text], depth: Size, mark: ProofOnly<Mark>) {
-  proved require is_drawing(indented(rows, depth), mark)
+fn Layout.add(edit self, block: Block, depth: Size, mark: ProofOnly<Mark>) {
+  proved require is_drawing(indented(block.rows, depth), mark)
   claim @shown == old @shown + [mark]
 
-  proof shows_next(rows_of(@blocks), @shown, indented(rows, depth), mark)
-  add_rows(edit @blocks, indented(rows, depth))
+  proof shows_next(rows_of(@blocks), @shown, indented(block.rows, depth), mark)
+  add_rows(edit @blocks, Block { rows: indented(block.rows, depth), runs: block.runs })
   @shown = proof_only(@shown + [mark])
 }
 
@@ -214,8 +214,8 @@ fn Layout.add_steps(edit self, steps: [Step], depth: Size) {
     @start_block("", depth)
     match step {
       :card(card) => {
-        rows = card_rows(card, @timetable?.card_cue(card), width_at(depth))
-        @add(rows, depth, proof_only(:card(outline.facts_of(card))))
+        block = card_block(card, @timetable?.card_cue(card), width_at(depth))
+        @add(block, depth, proof_only(:card(outline.facts_of(card))))
       }
       :choice(choice) => @add_choice(choice, depth)
     }
@@ -227,7 +227,8 @@ fn Layout.add_choice(edit self, choice: Choice, depth: Size) {
 
   @choice_count += 1
   number = @choice_count
-  @add(choice_rows(number, choice, width_at(depth)), depth, proof_only(:choice(choice.heading)))
+  heading = Block { rows: choice_rows(number, choice, width_at(depth)) }
+  @add(heading, depth, proof_only(:choice(choice.heading)))
   @keeps_with_next = true
   for index, option in choice.options {
     invariant @shown
@@ -235,11 +236,11 @@ fn Layout.add_choice(edit self, choice: Choice, depth: Size) {
 
     @start_block("|", depth)
     cue = @timetable?.option_cue(option)
-    rows = option_rows("{number}{letters(index)}", option, cue, width_at(depth))
-    @add(rows, depth, proof_only(:option(option.heading)))
+    block = option_block("{number}{letters(index)}", option, cue, width_at(depth))
+    @add(block, depth, proof_only(:option(option.heading)))
     @keeps_with_next = not option.steps.is_empty()
     @add_steps(option.steps, depth + 1)
   }
 
-  @add(end_rows(number), depth, proof_only(:end))
+  @add(Block { rows: end_rows(number) }, depth, proof_only(:end))
 }

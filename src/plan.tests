@@ -165,6 +165,35 @@ test "later pages are numbered, and no break parts a card's rows or a heading fr
   }
 }
 
+// A lesson whose first card has this many notes, each of which moves what follows down by a row.
+fn start_with_notes(count: Int) -> Text {
+  "period: 45\ncard: Start\nminutes: 1\n" + "note: .\n".repeat(count)
+}
+
+test "a card that's taller than a page isn't parted from its time" {
+  title = "First {"word ".repeat(each(0, 20))}last"
+  tall = "card: {title}\nminutes: 1\n" + "note: .\n".repeat(60)
+  pages = plan_for(start_with_notes(each(40..52)) + tall).split('\u{c}').list()
+  expect pages.all(page => page.lines().size <= 58)
+  expect pages.any(page => page.contains("[ ] First") and page.contains("End by:  minute 45"))
+}
+
+test "nor is a title that's taller than a page" {
+  tall = "card: {"word ".repeat(13 * 60)}last\nminutes: 1"
+  plan = plan_for(start_with_notes(each(38..50)) + tall)
+  expect plan.contains(". 1 min\n    End by:  minute 45\n")
+}
+
+test "nor is an option, in a run of headings that's taller than a page" {
+  slow = "card: C\nminutes: {each(1, 4_294_967_295)}\n"
+  nested = "choice: A\noption: B\n".repeat(30) + slow + "option: D\nend\n".repeat(30)
+  for page in plan_for(start_with_notes(each(0..6)) + nested).split('\u{c}') {
+    expect page.lines().size <= 58
+    expect page.count("Option") == page.count("Pick by:") + page.count("Too long:")
+    expect page.count("Too long:") == page.count("best")
+  }
+}
+
 test "nothing is lost from long lists, or from a card that's taller than a page" {
   names = List.filled_by(300, n => "idea {n}").join(", ")
   card =
