@@ -2,6 +2,7 @@
 // code, so a test can tell whether the program read what was written.
 import random
 import ./lesson { Card, Choice, Concept, Heading, Lesson, Option, Step }
+import ./period { Length }
 
 // A file, and the lesson that its author meant.
 pub data Drawn { file: Text, lesson: Lesson }
@@ -23,11 +24,12 @@ type Detail = minutes | needs | teaches | notes
 
 type Typist { rng: random.Rng, file: Text = "", line: Int = 0 }
 
-pub fn draw(seed: u64) -> Drawn {
+pub fn draw(seed: u64, period: Length? = none) -> Drawn {
   var typist = Typist { rng: random.new(seed) }
   typist.file.add(typist.one_of(["", "", "\u{feff}"]))
-  var lesson = Lesson { steps: [] }
+  var lesson = Lesson { period, steps: [] }
   if typist.rng.below(2) == 0 { lesson.title = typist.heading("lesson").title }
+  if period is some(length) { typist.type_entry("period", "{length.minutes}") }
   lesson.prior = typist.concept_list("prior", one_in: 3)
   lesson.steps = typist.steps(1 + typist.rng.below(4), depth: 2 + Int(seed % 2))
 
@@ -37,9 +39,9 @@ pub fn draw(seed: u64) -> Drawn {
 }
 
 // For a test that walks every path, whatever its seed. A few seeds give far too many to walk.
-pub fn draw_walkable(seed: u64) -> Drawn {
-  written = draw(seed)
-  if path_count(written.lesson.steps) <= 5000 { written } else { draw_walkable(seed +% 1) }
+pub fn draw_walkable(seed: u64, period: Length? = none) -> Drawn {
+  written = draw(seed, period)
+  if path_count(written.lesson.steps) <= 5000 { written } else { draw_walkable(seed +% 1, period) }
 }
 
 fn path_count(steps: [Step]) -> Int {

@@ -719,11 +719,15 @@ test "so does every short list" {
 }
 
 // Runs a drawn lesson for a class that also knows the concepts in `also_known`.
-fn run_drawn(written: drawn.Drawn, also_known: [Concept]) -> (Lesson, CommandResult) {
+fn run_drawn(
+  written: drawn.Drawn,
+  also_known: [Concept],
+  options: Str = "",
+) -> (Lesson, CommandResult) {
   var lesson = Lesson { ..written.lesson, prior: copy also_known }
   for concept in written.lesson.prior { lesson.prior.push_unique(concept) }
   arguments = "-" + also_known.map(concept => " --prior {shlex.quote(concept)}").join("")
-  (lesson, run_command(arguments, input: written.file))
+  (lesson, run_command(arguments + options, input: written.file))
 }
 
 test "a lesson's text leads to its whole plan, once its gaps are prior knowledge" (seed: u64)
@@ -748,11 +752,46 @@ test "a lesson's text leads to a rejection with each of its gaps, if it has any"
       return
     }
 
-    expect outcome.exit_code == 1 and outcome.stdout == ""
-    paragraphs = outcome.stderr.split_text("\n\n")
-    allowed = printed.allowed_rejection(lesson)
-    expect paragraphs.size == allowed.size
-    for index, paragraph in paragraphs { expect allowed[index].has(paragraph) }
+    expect_rejection(lesson, outcome)
+  })
+}
+
+fn expect_rejection(lesson: Lesson, outcome: CommandResult) {
+  expect outcome.exit_code == 1 and outcome.stdout == ""
+  paragraphs = outcome.stderr.split_text("\n\n")
+  allowed = printed.allowed_rejection(lesson)
+  expect paragraphs.size == allowed.size
+  for index, paragraph in paragraphs { expect allowed[index].has(paragraph) }
+}
+
+type MinuteOfDay = Int where 0 <= it < 1440
+
+test "with a period, a lesson's text leads to the times or the rejection that its paths give" (
+  seed: u64,
+  in_file: Length?,
+  path: u16,
+  start: MinuteOfDay?,
+) with scenarios {
+  written = drawn.draw_walkable(seed, in_file)
+  missing = Set.of(model.gaps_by_trying(written.lesson).map(gap => gap.need.concept)).keys()
+  also_known = if seed % 5 == 0 { missing[..0] } else { missing[..] }
+
+  // --period is what one of the paths takes or a minute less, since that's where answers change.
+  times = model.times_by_trying(written.lesson.steps)
+  near = Length { minutes: (times[Int(path / 2) % times.size] - Int(path % 2)).clamp(1, 1440) }
+  given = if in_file is none or seed % 3 > 0 { near } else { none }
+  var options = if given is some(length) { " --period {length.minutes}" } else { "" }
+  if start is some(minute) { options.add(" --start {printed.clock(minute)}") }
+
+  with_lesson("", () => {
+    (known, outcome) = run_drawn(written, also_known, options)
+    lesson = Lesson { ..known, period: given else in_file }
+    if also_known.size < missing.size or printed.overrun_text(lesson) is not none {
+      return expect_rejection(lesson, outcome)
+    }
+
+    expect outcome.exit_code == 0 and outcome.stderr == ""
+    expect printed.read_plan(outcome.stdout) == printed.expected_plan(lesson, start)
   })
 }
 

@@ -77,8 +77,8 @@ test "a file from Windows is read" {
   expect parse("\u{feff}card: A\r\nminutes: 5\r\n").steps == [card("A", 1, 5)]
 }
 
-test "a lesson is read as it was meant, however it was typed" (seed: u64) {
-  written = drawn.draw(seed)
+test "a lesson is read as it was meant, however it was typed" (seed: u64, period: Length?) {
+  written = drawn.draw(seed, period)
   expect parse(written.file) == written.lesson
 }
 

@@ -2,8 +2,8 @@
 // the command does.
 import unicode
 import ./gaps { Gap }
-import ./lesson { Card, Concept, Heading, Lesson, Step }
-import ./model
+import ./lesson { Card, Concept, Heading, Lesson, Pick, Step }
+import ./model { Trial }
 
 // Something that a plan says, however it was wrapped, and how many choices it's inside.
 pub data Item { depth: Int, text: Text }
@@ -12,13 +12,17 @@ const item_starts: List<Text> = [
   "===",
   "Shortest",
   "Longest",
+  "Class period:",
   "Prior",
   "[ ] ",
+  "    End by:",
   "    Needs:",
   "    Teaches:",
   "    Note:",
   "CHOICE",
   "+-( ) ",
+  "  Pick by:",
+  "  Too long:",
   "END OF CHOICE",
 ]
 
@@ -51,24 +55,60 @@ pub fn read_plan(plan: Str) -> List<Item> {
   items
 }
 
-pub fn expected_plan(lesson: Lesson) -> List<Item> {
+// A period, and what was found by trying every path. `start` is in minutes since midnight.
+type Bell { minutes: Int, start: Int?, trials: Map<Int, Trial> }
+
+pub fn clock(minutes: Int) -> Text { "{minutes / 60 % 24}:{minutes % 60 / 10}{minutes % 10}" }
+
+fn Bell.row(self) -> Text {
+  span = if @start is some(start) { ", {clock(start)}-{clock(start + @minutes)}" } else { "" }
+  "Class period: {@minutes} min{span}"
+}
+
+fn Bell.excess(self, heading: Heading) -> Int { @trial(heading).whole - @minutes }
+
+fn Bell.trial(self, heading: Heading) -> Trial {
+  @trials.get(heading.line) else panic("some path goes through each card and option")
+}
+
+// The latest time that leaves room for the rest, unless no path through the heading fits.
+fn Bell.latest(self, heading: Heading) -> Text? {
+  if @excess(heading) > 0 { return none }
+
+  minute = @minutes - @trial(heading).rest
+  if @start is some(start) { clock(start + minute) } else { "minute {minute}" }
+}
+
+fn Bell.option_text(self, heading: Heading) -> Text {
+  time = @latest(heading) else return "Too long: {@excess(heading)} min over at best"
+  "Pick by: {time}"
+}
+
+pub fn expected_plan(lesson: Lesson, start: Int? = none) -> List<Item> {
+  bell = lesson.period.map(length => {
+    Bell { minutes: length.minutes, start, trials: model.trials(lesson.steps) }
+  })
+
   times = model.times_by_trying(lesson.steps).sorted()
-  overview: List<Text> = [
+  var overview: List<Text> = [
     lesson.title else "Lesson plan",
     "=".repeat(72),
     "Shortest running time: {times[0]} min",
     "Longest running time: {times[times.size - 1]} min",
     "Prior knowledge: {if lesson.prior.is_empty() { "none" } else { lesson.prior.join(", ") }}",
   ]
+  if bell is some(given) { overview.insert(4, given.row()) }
+
   var choice_count = 0
-  overview.map(text => Item { depth: 0, text }) + step_items(lesson.steps, 0, edit choice_count)
+  overview.map(text => Item { depth: 0, text })
+    + step_items(lesson.steps, bell, 0, edit choice_count)
 }
 
-fn step_items(steps: [Step], depth: Int, edit choice_count: Int) -> List<Item> {
+fn step_items(steps: [Step], bell: Bell?, depth: Int, edit choice_count: Int) -> List<Item> {
   var items = List<Item>()
   for step in steps {
     match step {
-      :card(card) => items.append(card_texts(card).map(text => Item { depth, text }))
+      :card(card) => items.append(card_texts(card, bell).map(text => Item { depth, text }))
       :choice(choice) => {
         choice_count += 1
         number = choice_count
@@ -78,7 +118,11 @@ fn step_items(steps: [Step], depth: Int, edit choice_count: Int) -> List<Item> {
           label = "+-( ) Option {number}{"ABCDE"[index..index + 1]}"
           time = time_range(option.steps)
           items.push(Item { depth, text: "{label}: {option.heading.title} .. {time}" })
-          items.append(step_items(option.steps, depth + 1, edit choice_count))
+          if bell is some(given) {
+            items.push(Item { depth: depth + 1, text: given.option_text(option.heading) })
+          }
+
+          items.append(step_items(option.steps, bell, depth + 1, edit choice_count))
         }
 
         items.push(Item { depth, text: "END OF CHOICE {number}" })
@@ -89,8 +133,9 @@ fn step_items(steps: [Step], depth: Int, edit choice_count: Int) -> List<Item> {
   items
 }
 
-fn card_texts(card: Card) -> List<Text> {
+fn card_texts(card: Card, bell: Bell?) -> List<Text> {
   var texts: List<Text> = ["[ ] {card.heading.title} .. {card.minutes} min"]
+  if bell?.latest(card.heading) is some(time) { texts.push("End by: {time}") }
   if not card.needs.is_empty() { texts.push("Needs: {card.needs.join(", ")}") }
   if not card.teaches.is_empty() { texts.push("Teaches: {card.teaches.join(", ")}") }
   texts + card.notes.map(note => "Note: {note}")
@@ -122,8 +167,31 @@ pub fn allowed_rejection(lesson: Lesson) -> List<List<Text>> {
   }
 
   count = if paragraphs.size == 1 { "1 gap" } else { "{paragraphs.size} gaps" }
-  paragraphs.push(["No plan was printed: the lesson has {count}.\n"])
+  var reason = "has {count}"
+  if overrun_text(lesson) is some(text) {
+    reason = (if paragraphs.is_empty() { "" } else { "{reason} and " }) + "doesn't fit the period"
+    paragraphs.push([text])
+  }
+
+  paragraphs.push(["No plan was printed: the lesson {reason}.\n"])
   paragraphs
+}
+
+// Returns none if there's no period, or if some path fits it.
+pub fn overrun_text(lesson: Lesson) -> Text? {
+  period = (try lesson.period).minutes
+  times = model.times_by_trying(lesson.steps)
+  if times.any(time => time <= period) { return none }
+
+  // The walks are listed with earlier options first.
+  least = times.sorted()[0]
+  picks = model.all_walks(lesson.steps)[try times.find(least)].picks
+  start = "-: the lesson takes at least {least} min, but the period is {period} min\n"
+  if picks.is_empty() {
+    return start + "  It has no choices, so there's only one path."
+  }
+
+  start + "  These choices make a quickest path:" + picks_text(picks)
 }
 
 fn gap_text(gap: Gap) -> Text {
@@ -133,8 +201,12 @@ fn gap_text(gap: Gap) -> Text {
     return start + "  No choice comes before this card, so every path has this gap."
   }
 
-  var text = start + "  These choices expose the gap:"
-  for index, pick in gap.picks {
+  start + "  These choices expose the gap:" + picks_text(gap.picks)
+}
+
+fn picks_text(picks: [Pick]) -> Text {
+  var text = ""
+  for index, pick in picks {
     text.add("\n    {index + 1}. At {cited(pick.choice)}, pick {cited(pick.option)}.")
   }
 

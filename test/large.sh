@@ -3,10 +3,13 @@
 set -eu
 
 # Checks the file `lesson`, saves what's printed in `out` and `err`, and tests the exit code.
+# Any arguments after that code are options.
 expect_exit() {
+  expected=$1
+  shift
   code=0
-  timeout 30 "$PROGRAM" lesson > out 2> err || code=$?
-  [ "$code" = "$1" ] || { echo "expected exit code $1, but got $code: $(head err)"; exit 1; }
+  timeout 30 "$PROGRAM" lesson "$@" > out 2> err || code=$?
+  [ "$code" = "$expected" ] || { echo "expected exit code $expected, but got $code: $(head err)"; exit 1; }
 }
 
 expect_count() {
@@ -124,6 +127,37 @@ expect_count out 2 '(100000,1)'
 quiz "$(long_list 100000 "'")(" >> lesson
 expect_exit 2
 expect_count err 1 "^lesson:7: a bracket isn't closed"
+
+# With a period. The demos of 720 rounds take a whole day, so there's no time for any lab.
+in_a_row 720 > lesson
+expect_exit 0 --period 1440 --start 0:00
+expect_count out 720 'Too long: 1 min over at best'
+expect_count out 720 'End by:'
+expect_count out 1 'Pick by: 23:58'
+
+in_a_row 20000 > lesson
+expect_exit 1 --period 1440
+expect_count err 1 'at least 40000 min, but the period is 1440 min'
+expect_count err 20000 'pick "Demo"'
+
+in_a_row 20000 | sed 's/minutes: 2/minutes: 0/' > lesson
+expect_exit 0 --period 45
+expect_count out 20000 'Pick by: minute 42'
+expect_count out 40000 'End by:  minute 45'
+
+wide 20000 > lesson
+expect_exit 0 --period 1440
+expect_count out 1441 'Pick by:'
+expect_count out 18559 'Too long:'
+
+for shape in 'nested 1000' 'nested_early 1000 0' 'nested_early 1000 1'; do
+  { $shape; printf 'card: Quiz\nminutes: 2\n'; } > lesson
+  expect_exit 0 --period 2
+  expect_count out 1000 'Pick by: minute 0'
+
+  expect_exit 1 --period 1
+  expect_count err 1000 'pick "Deeper"'
+done
 
 nested 100000 > lesson
 expect_exit 2
