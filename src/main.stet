@@ -5,7 +5,7 @@ import cli
 import io
 import system
 import ./gaps { Gap, SoundLesson }
-import ./lesson { Concept }
+import ./lesson { Concept, Lesson }
 import ./parser { Mistake }
 import ./period { ClockTime, Length, Period }
 import ./plan
@@ -99,8 +99,8 @@ fn main() -> u8 {
 
   match gaps.check(lesson) {
     :sound(sound) if overrun is none => print_plan(sound, period)
-    :sound(_) => reject(file_name, [], report.Sources.of(lesson), overrun)
-    :unsound(found) => reject(file_name, found, report.Sources.of(lesson), overrun)
+    :sound(_) => reject(file_name, lesson, [], overrun)
+    :unsound(found) => reject(file_name, lesson, found, overrun)
   }
 }
 
@@ -139,17 +139,22 @@ fn report_mistakes(file_name: Str, mistakes: [Mistake]) -> u8 {
   exit_bad_input
 }
 
-fn reject(file_name: Str, found: [Gap], sources: report.Sources, overrun: Overrun?) -> u8 {
-  claim every gap in found {
-    any io.print_error(text) returned _ { text == report.gap(file_name, gap, sources) + "\n" }
-  }
-
+fn reject(file_name: Str, lesson: Lesson, found: [Gap], overrun: Overrun?) -> u8 {
+  claim if found.size > 0 { report_gaps(found: found) called }
   claim if overrun is some(too_long) {
     any io.print_error(text) returned _ { text == report.overrun(file_name, too_long) + "\n" }
   }
 
-  for gap in found { io.print_error(report.gap(file_name, gap, sources) + "\n") }
+  if found.size > 0 { report_gaps(file_name, found, report.Sources.of(lesson)) }
   if overrun is some(too_long) { io.print_error(report.overrun(file_name, too_long) + "\n") }
   io.print_error(report.conclusion(found.size, "gap", is_too_long: overrun is not none))
   exit_rejected
+}
+
+fn report_gaps(file_name: Str, found: [Gap], sources: report.Sources) {
+  claim every gap in found {
+    any io.print_error(text) returned _ { text == report.gap(file_name, gap, sources) + "\n" }
+  }
+
+  for gap in found { io.print_error(report.gap(file_name, gap, sources) + "\n") }
 }
