@@ -39,6 +39,39 @@ claim before io.write_stdout(output) {
   }
 }
 
+// The period is the last --period, or else the file's.
+spec fn is_chosen(length: Length?, lesson: Lesson) -> Bool {
+  any cli.read<Options>(_, _, _, _, _) returned options {
+    length == (options.period.last() else lesson.period)
+  }
+}
+
+// A plan is drawn for the period that was asked for, and only if some path fits it.
+claim before plan.render(sound, period) {
+  is_chosen(period?.length, sound.lesson)
+    and if period is some(given) { schedule.fits(sound.lesson.steps, given.length.minutes) }
+}
+
+// A lesson is refused for its length just when it has a period that no path fits.
+claim before reject(_, lesson, _, overrun) {
+  parser.parse returned lesson
+    and if overrun is some(found) {
+      is_chosen(found.period, lesson) and not schedule.fits(lesson.steps, found.period.minutes)
+    } else {
+      any length: Length? {
+        is_chosen(length, lesson)
+          and if length is some(given) { schedule.fits(lesson.steps, given.minutes) }
+      }
+    }
+}
+
+// A period is asked for only if there's a start and no period.
+claim before ask_for_period() {
+  any cli.read<Options>(_, _, _, _, _) returned options {
+    options.start.size > 0 and any parser.parse(_, _) returned lesson { is_chosen(none, lesson) }
+  }
+}
+
 // What's parsed is all that was read, with just the prior knowledge that the command line gave.
 claim before parser.parse(file, prior) {
   (any io.Reader.read_all(_, _) returned contents { file == contents })

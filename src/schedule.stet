@@ -2,7 +2,7 @@
 import ./lesson { Heading, Option, Pick, Step }
 import ./paths { Route, is_path }
 import ./period { Length }
-import ./timing { minutes_on }
+import ./timing { is_shortest, minutes_on }
 
 // Some path through the steps takes at most this many minutes.
 pub spec fn fits(steps: [Step], minutes: Int) -> Bool {
@@ -37,40 +37,127 @@ pub type Limit =
 // The limit of the card or the option that has this heading.
 pub data Deadline { heading: Heading, limit: Limit }
 
+// The end of a card, or the picking of an option. The paths through it are those through `done` and
+// then `ahead`, where each choice that it's inside is replaced by the option that holds it.
+spec data Point { heading: Heading, done: List<Step>, ahead: List<Step> }
+
+// Lists the points among some steps, which come between `done` and `ahead`.
+spec fn points(done: [Step], steps: [Step], ahead: [Step]) -> [Point] {
+  last = steps.last() else return []
+  earlier = steps[..steps.size - 1]
+  points(done, earlier, [last] + ahead) + match last {
+    :card(card) => [Point { heading: card.heading, done: done + steps, ahead }]
+    :choice(choice) => option_points(done + earlier, choice.options, ahead)
+  }
+}
+
+spec fn option_points(done: [Step], options: [Option], ahead: [Step]) -> [Point] {
+  last = options.last() else return []
+  option_points(done, options[..options.size - 1], ahead)
+    + [Point { heading: last.heading, done, ahead: last.steps + ahead }]
+    + points(done, last.steps, ahead)
+}
+
+spec fn is_right(limit: Limit, point: Point, period: Int) -> Bool {
+  whole = point.done + point.ahead
+  match limit {
+    // From that minute, some way through the rest finishes in time. From the next, none does.
+    :latest(minute) => fits(whole, period)
+      and fits(point.ahead, period - minute)
+      and not fits(point.ahead, period - (minute + 1))
+    :over(excess) => not fits(whole, period)
+      and fits(whole, period + excess)
+      and not fits(whole, period + excess - 1)
+  }
+}
+
+spec fn are_right(found: [Deadline], expected: [Point], period: Int) -> Bool {
+  found.size == expected.size and every at, deadline in found {
+    deadline.heading == expected[at].heading and is_right(deadline.limit, expected[at], period)
+  }
+}
+
 // At some point in a lesson, the soonest that a class can get there, and the latest that it can be
 // there and still finish.
 type Window { earliest: Int, latest: Int }
 
-fn Window.limit(self) -> Limit {
-  if @earliest <= @latest { :latest(@latest) } else { :over(@earliest - @latest) }
+spec fn is_window(window: Window, done: [Step], ahead: [Step], period: Int) -> Bool {
+  is_shortest(done, window.earliest) and is_shortest(ahead, period - window.latest)
 }
 
 // Lists a deadline for each card and each option, in the order of the file.
 pub fn deadlines(steps: [Step], period: Length) -> List<Deadline> {
-  var found = List<Deadline>()
-  latest = period.minutes - timing.of_steps(steps).shortest
-  add_steps(edit found, steps, Window { earliest: 0, latest })
-  found
+  claim are_right(result, points([], steps, []), period.minutes)
+
+  var schedule = Schedule { period: period.minutes }
+  start = Window { earliest: 0, latest: period.minutes - timing.of_steps(steps).shortest }
+  proof timing.no_steps()
+  schedule.add_steps(steps, start, proof_only([]), proof_only([]))
+  schedule.deadlines
 }
 
-fn add_steps(edit found: List<Deadline>, steps: [Step], start: Window) {
+// The steps before or after those at hand, which only the proof has to know.
+type Others = ProofOnly<List<Step>>
+
+type Schedule {
+  period: Int,
+  deadlines: List<Deadline> = [],
+  covered: ProofOnly<List<Point>> = proof_only([]),
+}
+  claim are_right(@deadlines, @covered, @period)
+
+fn Schedule.add(edit self, heading: Heading, window: Window, done: Others, ahead: Others) {
+  proved require is_window(window, done, ahead, @period)
+  claim @period == old @period and @covered == old @covered + [Point { heading, done, ahead }]
+
+  proof timing.shortest_adds(done, window.earliest, ahead, @period - window.latest)
+  excess = window.earliest - window.latest
+  limit: Limit = if excess > 0 { :over(excess) } else { :latest(window.latest) }
+  @deadlines.push(Deadline { heading, limit })
+  @covered = proof_only(@covered + [Point { heading, done, ahead }])
+}
+
+fn Schedule.add_steps(edit self, steps: [Step], start: Window, done: Others, ahead: Others) {
+  proved require is_window(start, done, steps + ahead, @period)
+  claim @period == old @period and @covered == old @covered + points(done, steps, ahead)
+
   var window = start
-  for step in steps {
+  for at, step in steps {
+    invariant @period == old @period
+    invariant @covered == old @covered + points(done, steps[..at], steps[at..] + ahead)
+    invariant is_window(window, done + steps[..at], steps[at..] + ahead, @period)
+
+    spec before = done + steps[..at]
+    spec rest = steps[at + 1..] + ahead
     minutes = timing.of_step(step).shortest
     after = Window { earliest: window.earliest + minutes, latest: window.latest + minutes }
+    proof timing.shortest_adds(before, window.earliest, [step], minutes)
+    proof timing.shortest_subtracts([step], minutes, rest, @period - window.latest)
     match step {
-      :card(card) => found.push(Deadline { heading: card.heading, limit: after.limit() })
-      :choice(choice) => add_options(edit found, choice.options, window.earliest, after.latest)
+      :card(card) => @add(card.heading, after, proof_only(before + [step]), proof_only(rest))
+      :choice(choice) => {
+        around = Window { earliest: window.earliest, latest: after.latest }
+        @add_options(choice.options, around, proof_only(before), proof_only(rest))
+      }
     }
 
     window = after
   }
 }
 
-fn add_options(edit found: List<Deadline>, options: [Option], earliest: Int, latest_end: Int) {
-  for option in options {
-    start = Window { earliest, latest: latest_end - timing.of_steps(option.steps).shortest }
-    found.push(Deadline { heading: option.heading, limit: start.limit() })
-    add_steps(edit found, option.steps, start)
+// `around` has the soonest that the choice can start, and the latest that it can end.
+fn Schedule.add_options(edit self, options: [Option], around: Window, done: Others, ahead: Others) {
+  proved require is_window(around, done, ahead, @period)
+  claim @period == old @period and @covered == old @covered + option_points(done, options, ahead)
+
+  for at, option in options {
+    invariant @period == old @period
+    invariant @covered == old @covered + option_points(done, options[..at], ahead)
+
+    minutes = timing.of_steps(option.steps).shortest
+    start = Window { earliest: around.earliest, latest: around.latest - minutes }
+    proof timing.shortest_adds(option.steps, minutes, ahead, @period - around.latest)
+    @add(option.heading, start, done, proof_only(option.steps + ahead))
+    @add_steps(option.steps, start, done, ahead)
   }
 }

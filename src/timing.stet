@@ -75,26 +75,43 @@ pub fn of_choice(choice: Choice) -> RunningTime {
   time
 }
 
-// The picks lead through the steps, and no others do so sooner.
-spec fn is_quickest(steps: [Step], picks: [Pick]) -> Bool {
-  is_path(steps, picks) and every route: Route {
-    if is_path(steps, route.picks) { minutes_on(steps, picks) <= minutes_on(steps, route.picks) }
+// Some path takes this many minutes, and none is quicker.
+pub spec fn is_shortest(steps: [Step], minutes: Int) -> Bool {
+  some_path_takes(steps, minutes) and every route: Route {
+    if is_path(steps, route.picks) { minutes <= minutes_on(steps, route.picks) }
   }
+}
+
+spec fn is_quickest(steps: [Step], picks: [Pick]) -> Bool {
+  is_path(steps, picks) and is_shortest(steps, minutes_on(steps, picks))
 }
 
 // Where options tie, it takes the first.
 pub fn quickest_picks(steps: [Step]) -> List<Pick> {
   claim is_quickest(steps, result)
 
+  proof no_steps()
   var picks = List<Pick>()
-  for step in steps {
-    :choice(choice) = step else continue
-    times = choice.options.map(option => of_steps(option.steps).shortest)
-    index = times.find_min_by(time => time) else panic("a choice has options")
-    option = choice.options[index]
-    picks.push(Pick { choice: choice.heading, option: option.heading, index })
-    picks.append(quickest_picks(option.steps))
+  for at, step in steps {
+    invariant is_quickest(steps[..at], picks)
+
+    proof if step is :card(card) { one_card(card) }
+    more = if step is :choice(choice) { quickest_picks_at(choice) } else { [] }
+    proof quickest_adds(steps[..at], picks, [step], more)
+    picks.append(more)
   }
 
+  picks
+}
+
+fn quickest_picks_at(choice: Choice) -> List<Pick> {
+  claim is_quickest([:choice(choice)], result)
+
+  times = choice.options.map(option => of_steps(option.steps).shortest)
+  index = times.find_min_by(time => time) else panic("a choice has options")
+  option = choice.options[index]
+  var picks: List<Pick> = [Pick { choice: choice.heading, option: option.heading, index }]
+  picks.append(quickest_picks(option.steps))
+  proof paths.picked(choice, picks)
   picks
 }

@@ -6,7 +6,7 @@ proof fn path_takes(steps: [Step], picks: [Pick]) {
   claim some_path_takes(steps, minutes_on(steps, picks))
 }
 
-proof fn no_steps() {
+pub proof fn no_steps() {
   claim some_path_takes([], 0) and all_paths_take([], 0, 0)
 
   path_takes([], [])
@@ -74,4 +74,58 @@ proof fn option_time(choice: Choice, index: Size, minutes: Int) {
 proof fn choice_bounds(choice: Choice, least: Int, most: Int) {
   require every option in choice.options { all_paths_take(option.steps, least, most) }
   claim all_paths_take([:choice(choice)], least, most)
+}
+
+pub proof fn shortest_adds(first: [Step], first_minutes: Int, rest: [Step], rest_minutes: Int) {
+  require is_shortest(first, first_minutes), is_shortest(rest, rest_minutes)
+  claim is_shortest(first + rest, first_minutes + rest_minutes)
+
+  times_add(first, first_minutes, rest, rest_minutes)
+  prove every route: Route {
+    if is_path(first + rest, route.picks) {
+      first_minutes + rest_minutes <= minutes_on(first + rest, route.picks)
+    }
+  } by {
+    splits(first, rest, route.picks)
+  }
+}
+
+pub proof fn shortest_subtracts(first: [Step], first_minutes: Int, rest: [Step], total: Int) {
+  require is_shortest(first, first_minutes), is_shortest(first + rest, total)
+  claim is_shortest(rest, total - first_minutes)
+
+  prove every route: Route {
+    if is_path(rest, route.picks) { total - first_minutes <= minutes_on(rest, route.picks) }
+  } by {
+    times_add(first, first_minutes, rest, minutes_on(rest, route.picks))
+  }
+
+  prove every route: Route {
+    if is_path(first + rest, route.picks) and minutes_on(first + rest, route.picks) == total {
+      some_path_takes(rest, total - first_minutes)
+    }
+  } by {
+    splits(first, rest, route.picks)
+  }
+}
+
+// A path through two runs of steps is a path through each, and its minutes are theirs.
+proof fn splits(first: [Step], rest: [Step], picks: [Pick]) {
+  require is_path(first + rest, picks)
+
+  spec used = paths.picks_used(first, picks)
+  claim is_path(first, picks[..used]) and is_path(rest, picks[used..])
+  claim minutes_on(first + rest, picks)
+    == minutes_on(first, picks[..used]) + minutes_on(rest, picks[used..])
+
+  paths.starts_with_path(first, rest, picks)
+  paths.joined(first, picks[..used], rest, picks[used..])
+}
+
+proof fn quickest_adds(first: [Step], first_picks: [Pick], rest: [Step], rest_picks: [Pick]) {
+  require is_quickest(first, first_picks), is_quickest(rest, rest_picks)
+  claim is_quickest(first + rest, first_picks + rest_picks)
+
+  paths.joined(first, first_picks, rest, rest_picks)
+  shortest_adds(first, minutes_on(first, first_picks), rest, minutes_on(rest, rest_picks))
 }
