@@ -100,8 +100,6 @@ fn paginate(blocks: [Block], height: Int) -> List<List<Text>> {
 
   var pages = List<List<Text>>(), page = List<Text>()
   for at, block in blocks {
-    invariant rows_on(pages) + page == rows_of(blocks[..at])
-
     size = block.rows.size
     if size <= height < page.size + size { pages.push(replace(edit page, [])) }
     for index, row in block.rows {

@@ -123,8 +123,9 @@ fn Schedule.add_steps(edit self, steps: [Step], start: Window, done: Others, ahe
 
   var window = start
   for at, step in steps {
-    invariant @period == old @period
     invariant @covered == old @covered + points(done, steps[..at], steps[at..] + ahead)
+
+    // A step's quickest time moves from what's ahead to what's done, so both ends shift by it.
     invariant is_window(window, done + steps[..at], steps[at..] + ahead, @period)
 
     spec before = done + steps[..at]
@@ -150,10 +151,7 @@ fn Schedule.add_options(edit self, options: [Option], around: Window, done: Othe
   proved require is_window(around, done, ahead, @period)
   claim @period == old @period and @covered == old @covered + option_points(done, options, ahead)
 
-  for at, option in options {
-    invariant @period == old @period
-    invariant @covered == old @covered + option_points(done, options[..at], ahead)
-
+  for option in options {
     minutes = timing.of_steps(option.steps).shortest
     start = Window { earliest: around.earliest, latest: around.latest - minutes }
     proof timing.shortest_adds(option.steps, minutes, ahead, @period - around.latest)

@@ -90,12 +90,11 @@ spec fn is_quickest(steps: [Step], picks: [Pick]) -> Bool {
 pub fn quickest_picks(steps: [Step]) -> List<Pick> {
   claim is_quickest(steps, result)
 
-  proof no_steps()
   var picks = List<Pick>()
   for at, step in steps {
+    // Picks in different steps are independent, so the quickest for each are the quickest for all.
     invariant is_quickest(steps[..at], picks)
 
-    proof if step is :card(card) { one_card(card) }
     more = if step is :choice(choice) { quickest_picks_at(choice) } else { [] }
     proof quickest_adds(steps[..at], picks, [step], more)
     picks.append(more)

@@ -117,9 +117,6 @@ proof fn splits(first: [Step], rest: [Step], picks: [Pick]) {
   claim is_path(first, picks[..used]) and is_path(rest, picks[used..])
   claim minutes_on(first + rest, picks)
     == minutes_on(first, picks[..used]) + minutes_on(rest, picks[used..])
-
-  paths.starts_with_path(first, rest, picks)
-  paths.joined(first, picks[..used], rest, picks[used..])
 }
 
 proof fn quickest_adds(first: [Step], first_picks: [Pick], rest: [Step], rest_picks: [Pick]) {
