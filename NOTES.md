@@ -44,8 +44,8 @@ None.
   8 levels.
 - A card is split across pages only if it's taller than a page, counting the headings just above it
   and the ends of choices just below it.
-- Even then, a `Pick by:`, `Too long:` or `End by:` row stays on the page with its heading or title, or
-  with the last row of one that can't fit on a page with it.
+- A `Pick by:`, `Too long:` or `End by:` row wraps as a note does, and always stays on the page with its
+  heading or title. If no page could hold both, it stays with the last row of that heading or title.
 - A period is written in digits alone, so `045` is 45, and `+45` and `45 min` are refused.
 - If `--period` or `--start` is repeated, each value has to be correct, and the last one is used.
 - The file's syntax errors are reported ahead of a `--start` that has no period, and that's reported

@@ -6,6 +6,7 @@ teacher could pick teaches each concept before it's needed.
     stet build                                    # writes tmp/main
     tmp/main examples/density.lesson              # prints the plan
     tmp/main examples/density.lesson --prior "ratios, units" > plan.txt
+    tmp/main examples/density.lesson --period 40 --start 9:05
 
 The file may be `-`, for standard input. `--prior` adds to the prior knowledge that the file declares.
 The plan is plain text, with pages of 72 columns and at most 58 lines, so print it in a fixed-width
@@ -36,6 +37,7 @@ font. It shows the shortest and longest running times of the lesson and of each 
 |-|-|
 | `lesson: TITLE` | The plan's title. It's optional, and goes before the first card or choice. |
 | `prior: A, B` | What students already know. It also goes before the first card or choice. |
+| `period: N` | The class period, in whole minutes from 1 to 1440. It's optional, and goes before the first card or choice, at most once. |
 | `card: TITLE` | Starts a card, to which the next four belong. |
 | `minutes: N` | The card's length, as a whole number. Each card has exactly one. |
 | `needs: A, B` | What students must know when the card starts. |
@@ -72,9 +74,35 @@ These rules don't apply to titles and notes.
 - **Outside brackets, a comma between two digits is a syntax error,** as in `1,000`. `point (3,4)` is
   a name.
 
+## Fitting the class period
+
+`--period N` takes the same numbers as `period:`, and wins over that line, which must still be correct.
+`--start 9:05` says when the period begins, on a 24-hour clock: one or two digits from 0 to 23, a colon,
+and two digits from 00 to 59. It needs a period.
+
+A path fits if its minutes are at most the period's. With a period, the plan has these rows too:
+
+| Row | Where | Meaning |
+|-|-|-|
+| `Class period:` | Under the longest running time | The period's length, and with `--start` when it begins and ends. |
+| `Pick by:` | Under an option that's on some path that fits | The latest time to pick it and still finish, by the quickest picks from then on. That includes whatever follows its choice. |
+| `Too long:` | Under any other option | How far the quickest whole path through it runs over. The option and its cards are still printed. |
+| `End by:` | Under a card that's on some path that fits | The latest time at which it can end and still let the class finish. |
+
+    +-( ) Option 1B: Demonstration ................................... 8 min
+    |     Pick by: minute 20
+    |
+    |   [ ] Soda cans in the tank .................................... 8 min
+    |       End by:  minute 28
+    |       Needs:   mass, volume
+
+Times count from minute 0. With `--start` they're clock times such as `9:18`, and `0:00` follows `23:59`.
+The shortest and longest running times still cover every path.
+
 ## When a lesson is rejected
 
-The lesson above has a gap. Saved as boats.lesson, it gets this on standard error, and no plan:
+The lesson under "Writing a lesson" has a gap. Saved as boats.lesson, it gets this on standard error,
+and no plan:
 
     boats.lesson:16: card "Build a boat" needs "displacement" before it's taught
       These choices expose the gap:
@@ -83,8 +111,20 @@ The lesson above has a gap. Saved as boats.lesson, it gets this on standard erro
 
     No plan was printed: the lesson has 1 gap.
 
-The exit code is 0 for a plan, 1 for gaps, 2 for syntax errors, an unreadable file or a wrong command
-line, and 3 if the plan couldn't be written.
+There's no plan either if no path fits the period. The message lists the picks of a quickest path, and
+takes the first option where several tie. With `--period 24`, the example gets this:
+
+    examples/density.lesson: the lesson takes at least 25 min, but the period is 24 min
+      These choices make a quickest path:
+        1. At "How to explore density" (line 9), pick "Demonstration" (line 22).
+
+    No plan was printed: the lesson doesn't fit the period.
+
+Gaps are looked for on every path, even one that's too long. If a lesson has gaps and nothing fits, both
+are reported, gaps first.
+
+The exit code is 0 for a plan, 1 for gaps or a lesson that doesn't fit, 2 for syntax errors, an
+unreadable file or a wrong command line, and 3 if the plan couldn't be written.
 
 ## What's proved, and what's tested
 
@@ -92,11 +132,13 @@ Proved, for every input:
 
 | What's proved | Where the proof stops |
 |-|-|
-| If a file is accepted, every line was understood, and the lesson holds just what the lines say: each card, choice and option in its place and with its line number, and each card's minutes, needs, taught concepts and notes. Only blank lines and comments are skipped. No card has two lengths, and no `prior:` comes after a card or a choice (src/parser.stet, src/meaning.stet). | It takes as given how one line is tidied and split into a keyword and a value. It doesn't say that a correct file is accepted. |
+| If a file is accepted, every line was understood, and the lesson holds just what the lines say: each card, choice and option in its place and with its line number, and each card's minutes, needs, taught concepts and notes. Only blank lines and comments are skipped. No card has two lengths, there's at most one `period:`, whose number is the lesson's period, and no `prior:` or `period:` comes after a card or a choice (src/parser.stet, src/meaning.stet). | It takes as given how one line is tidied and split into a keyword and a value. It doesn't say that a correct file is accepted. |
 | If a file is accepted, none of its lists of concepts has a `#` that the rule above refuses, a bracket left open, or a comma between two digits outside brackets. Each is split at just the commas outside brackets, so a name is never cut inside them or joined to the next, and a list with no bracket is split at every comma (src/syntax.stet, src/proofs/syntax.stet). | It takes as given how the list is tidied and made plain. It doesn't say that a correct list is accepted, or that `--prior` is read in the same way. |
 | A plan is printed only if, whichever options are picked, each concept that a card needs is prior knowledge or was taught by an earlier card on that path (src/gaps.stet, src/main.stet). | It takes as given the bytes that were read, and which concepts `--prior` gives. |
 | The check finds every gap, and only real ones. A gap's choices lead from the start of the lesson to its card, and nothing on the way teaches the concept. The check never loops forever (src/gaps.stet). | It doesn't say that each gap is listed just once, or in what order. |
-| A parsed lesson with no gap has its plan written, with exit code 0, or 3 if the write fails. One with gaps has a message printed for each, with exit code 1. A file that the parser refuses gives exit code 2. Once the command line is accepted, the code is 0 only if the plan was written (src/main.stet). | It doesn't cover the words of a message. |
+| A parsed lesson is checked, unless there's a `--start` and no period. If it has no gap, and fits any period, its plan is written, with exit code 0, or 3 if the write fails. Otherwise a message is printed for each gap, and one if it doesn't fit, with exit code 1. A file that the parser refuses gives exit code 2. Once the command line is accepted, the code is 0 only if the plan was written (src/main.stet). | It doesn't cover the words of the messages or their order, or that a `--start` with no period is always refused. |
+| The period is the last `--period`, or else the file's, and is digits that make 1 to 1440. A checked lesson is refused for its length exactly when no path fits that period. The picks that are worked out for it are a whole path that takes the time given, and no path is quicker (src/period.stet, src/schedule.stet, src/main.stet). | It doesn't say that the first of a tie is taken, or cover putting the picks and the numbers in the message. |
+| A latest time is worked out for each card and option that's on some path that fits, and for no other. From that time some way through the rest finishes within the period, and from a minute later none does. For any other, the excess is just that of the quickest whole path through it (src/schedule.stet). | It doesn't cover putting these on the page under the right card or heading, or reading `--start` and turning minutes into clock times. |
 | The cards that are looked up for a hint are all those that teach the concept, and no others (src/report.stet). | It doesn't cover putting them in the sentence. |
 | No path is quicker than the shortest time that's worked out, or slower than the longest, and some path takes each (src/timing.stet). | It doesn't cover putting the times on the page. |
 | Every card, choice and option is drawn, in order, and breaking the plan into pages loses none of the rows (src/plan.stet, src/paper.stet). | It doesn't cover the drawing itself: what a card's or a heading's rows say, their numbers, their indent, or even that there are any. It doesn't rule out extra rows. |
@@ -109,11 +151,12 @@ What's in the right-hand column is only tested, and so are these:
 - Wrapping, the size of a page, and where pages break.
 - Speed. The check doesn't list the paths, so 100 choices take a few milliseconds. test/large.sh tries
   20,000 in a row, 1,000 inside one another, and one with 20,000 options, and a list of 100,000
-  names. Each gap takes one more pass over the lesson, so 20,000 gaps among as many cards take a few
-  seconds.
+  names. It tries those choices with a period too. Each gap takes one more pass over the lesson, so
+  20,000 gaps among as many cards take a few seconds.
 
 Besides their examples, the tests draw random lessons and type each one out, without the parser's help
 (src/drawn.tests). They run the command on that text, and compare the whole plan or rejection with what
 walking every path gives: its titles, concepts, notes, times, lines, picks and hints (src/printed.tests).
+They do so with periods and starts too, most often a period that some path just fits or just misses.
 They also build lists of plain and pasted characters, and compare how each is read under `prior:`,
 `needs:`, `teaches:` and `--prior` with a model of the rules above (src/lists.tests).
