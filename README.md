@@ -136,7 +136,7 @@ Proved, for every input:
 | If a file is accepted, none of its lists of concepts has a `#` that the rule above refuses, a bracket left open, or a comma between two digits outside brackets. Each is split at just the commas outside brackets, so a name is never cut inside them or joined to the next, and a list with no bracket is split at every comma (src/syntax.stet, src/proofs/syntax.stet). | It takes as given how the list is tidied and made plain. It doesn't say that a correct list is accepted, or that `--prior` is read in the same way. |
 | A plan is printed only if, whichever options are picked, each concept that a card needs is prior knowledge or was taught by an earlier card on that path (src/gaps.stet, src/main.stet). | It takes as given the bytes that were read, and which concepts `--prior` gives. |
 | The check finds every gap, and only real ones. A gap's choices lead from the start of the lesson to its card, and nothing on the way teaches the concept. The check never loops forever (src/gaps.stet). | It doesn't say that each gap is listed just once, or in what order. |
-| A parsed lesson is checked, unless there's a `--start` and no period. If it has no gap, and fits any period, its plan is written, with exit code 0, or 3 if the write fails. Otherwise a message is printed for each gap, and one if it doesn't fit, with exit code 1. A file that the parser refuses gives exit code 2. Once the command line is accepted, the code is 0 only if the plan was written (src/main.stet). | It doesn't cover the words of the messages or their order, or that a `--start` with no period is always refused. |
+| A parsed lesson is checked, unless there's a `--start` and no period. If it has no gap, and either has no period or fits it, its plan is written, with exit code 0, or 3 if the write fails. Otherwise a message is printed for each gap, and one if it doesn't fit, with exit code 1. A file that the parser refuses gives exit code 2. Once the command line is accepted, the code is 0 only if the plan was written (src/main.stet). | It doesn't cover the words of the messages or their order, or that a `--start` with no period is always refused. |
 | The period is the last `--period`, or else the file's, and is digits that make 1 to 1440. A checked lesson is refused for its length exactly when no path fits that period. The picks that are worked out for it are a whole path that takes the time given, and no path is quicker (src/period.stet, src/schedule.stet, src/main.stet). | It doesn't say that the first of a tie is taken, or cover putting the picks and the numbers in the message. |
 | A latest time is worked out for each card and option that's on some path that fits, and for no other. From that time some way through the rest finishes within the period, and from a minute later none does. For any other, the excess is just that of the quickest whole path through it (src/schedule.stet). | It doesn't cover putting these on the page under the right card or heading, or reading `--start` and turning minutes into clock times. |
 | The cards that are looked up for a hint are all those that teach the concept, and no others (src/report.stet). | It doesn't cover putting them in the sentence. |
