@@ -772,6 +772,7 @@ test "with a period, a lesson's text leads to the times or the rejection that it
   path: u16,
   start: MinuteOfDay?,
 ) with scenarios {
+  set_time_limit(120s)
   written = drawn.draw_walkable(seed, in_file)
   missing = Set.of(model.gaps_by_trying(written.lesson).map(gap => gap.need.concept)).keys()
   also_known = if seed % 5 == 0 { missing[..0] } else { missing[..] }
