@@ -1,20 +1,24 @@
 # Notes
 
 ## Open questions
-None.
+- The ticket for optional cards doesn't say whether a later card may count on what one teaches. By
+  rule 1 it may not, since I might skip the card. So that's a gap, even if the later card is optional
+  too. Two extras of which one builds on the other still need a choice around them. Is that wanted?
 
 ## Rules that must always hold
-1. If my plan prints, then whichever options I pick, my students are never asked to use a concept
-   that they didn't already know and that no earlier card taught them. That goes for a path that's
-   too long for the period, too.
+A path is a pick at each choice that I reach, and a decision to do or skip each optional card.
+
+1. If my plan prints, then whichever options I pick and whichever optional cards I do or skip, my
+   students are never asked to use a concept that they didn't already know and that no earlier card
+   taught them. That goes for a path that's too long for the period, too.
 2. A lesson with no gap is never rejected for one, and a lesson with gaps has each of them reported.
 3. A rejection names the card, its line and the missing concept, and if I follow its choices I really
-   do reach that card without the concept.
+   do reach that card without the concept. They include the optional cards to skip.
 4. No path is shorter than the shortest time or longer than the longest, and some path takes each.
 5. The plan shows every card and every option that I wrote, in order. A line that can't be
    understood is reported, and never skipped.
-6. Dozens of choices are checked promptly, with or without a period, though they make trillions of
-   paths.
+6. Dozens of choices or optional cards are checked promptly, with or without a period, though they
+   make trillions of paths.
 7. A need is met only by that whole name, taught earlier or declared as prior knowledge, and never by
    pieces of other names.
 8. A list means the same under `prior:`, `needs:` and `teaches:`, and in `--prior`.
@@ -22,17 +26,24 @@ None.
    for those: if it's accepted, each of its commas ends a name.
 10. If I pick an option or end a card by its printed time, some way through the rest of the lesson
     finishes within the period. A minute later, none does.
-11. An option is marked too long, or a lesson is refused for its length, exactly when no path through
-    it fits.
+11. An option or an optional card is marked too long, or a lesson is refused for its length, exactly
+    when no path through it fits. A path through an optional card is one that does it.
+12. A lesson with no optional card gets the plan or the gaps that it got before cards could be
+    optional. `optional: no` is the same as having no such line.
 
 ## Other rules
 - A card can't meet its own need: a need is what students know when the card starts.
 - All syntax errors are reported in one run, and gaps aren't looked for until there are none. But once
-  a card has a line that can't be read, its missing or repeated `minutes:` waits for the next run.
+  a card has a line that can't be read, its missing or repeated `minutes:`, or its repeated
+  `optional:`, waits for the next run.
 - One mistyped line may bring further errors. `choice A` with no colon also gets errors for its
   options and its `end`, which go away when it's mended.
 - A gap is reported once for each card and concept, in the file's order, with one way to expose it.
   Its hint names every card that teaches the concept, in the file's order.
+- A gap's choices skip every optional card on the way, each on a numbered row. If the gap's own card
+  is optional, the last row says to do it.
+- A refusal for length says that optional cards are left out if the path that it lists has one, even
+  of 0 minutes. It doesn't name them.
 - Capitals matter in a name, so `CO` and `Co` are two concepts. Runs of spaces, and whether an accent
   was typed as one character or two, don't. A blank or repeated name in a list is dropped.
 - A list with several faults gets one error, and a remark is reported ahead of the others.
