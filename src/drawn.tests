@@ -20,12 +20,12 @@ const concepts: List<Concept> = [
 const words: List<Text> = ["Lab", "end", "card:", "#1", "a,b", "\"why?\"", "th\u{e9}", "密度"]
 
 // The lines that go under a card, in any order.
-type Detail = minutes | needs | teaches | notes
+type Detail = minutes | optional | needs | teaches | notes
 
-type Typist { rng: random.Rng, file: Text = "", line: Int = 0 }
+type Typist { rng: random.Rng, marks_optional: Bool, file: Text = "", line: Int = 0 }
 
-pub fn draw(seed: u64, period: Length? = none) -> Drawn {
-  var typist = Typist { rng: random.new(seed) }
+pub fn draw(seed: u64, period: Length? = none, marks_optional: Bool = false) -> Drawn {
+  var typist = Typist { rng: random.new(seed), marks_optional }
   typist.file.add(typist.one_of(["", "", "\u{feff}"]))
   var lesson = Lesson { period, steps: [] }
   if typist.rng.below(2) == 0 { lesson.title = typist.heading("lesson").title }
@@ -78,11 +78,19 @@ fn Typist.choice(edit self, depth: Int) -> Choice {
 
 fn Typist.card(edit self) -> Card {
   var card = Card { heading: @heading("card"), minutes: 0 }
-  for detail in @rng.sample(Detail.all, Detail.all.size) {
+  details = Detail.all.filter(detail => @marks_optional or detail is not :optional)
+  for detail in @rng.sample(details, details.size) {
     match detail {
       :minutes => {
         card.minutes = if @rng.below(30) == 0 { 4_294_967_295 } else { u32(@rng.below(20)) }
         @type_entry("minutes", "{card.minutes}")
+      }
+      :optional => if @rng.below(2) == 0 {
+        card.is_optional = @rng.below(4) > 0
+        @type_entry(
+          "optional",
+          @one_of(if card.is_optional { ["yes", "YES"] } else { ["no", "No"] }),
+        )
       }
       :needs => card.needs = @concept_list("needs", one_in: 7)
       :teaches => card.teaches = @concept_list("teaches", one_in: 2)

@@ -10,6 +10,7 @@ pub data Heading { title: Text, line: Int }
 pub data Card {
   heading: Heading,
   minutes: u32,
+  is_optional: Bool = false,  // The teacher decides whether to do it, on reaching it.
   needs: List<Concept> = [],
   teaches: List<Concept> = [],
   notes: List<Text> = [],

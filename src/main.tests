@@ -123,7 +123,8 @@ test "so is one whose capitals have accents" with scenarios {
 
 test "a misspelled keyword stops the plan, since it may hide a need" with scenarios {
   with_lesson("card: A\nminutes: 1\nneed: x\nend", () => {
-    keywords = "lesson, prior, period, card, minutes, needs, teaches, note, choice, option, end"
+    keywords =
+      "lesson, prior, period, card, minutes, optional, needs, teaches, note, choice, option, end"
     stderr = """
       in:3: "need" isn't a keyword; use one of {keywords}
       in:4: there's no choice to end
@@ -808,7 +809,7 @@ test "each garbled line in a lesson is reported, wherever it is, and nothing els
   others: List<(u16, Garbled)>,
 ) with scenarios {
   var input = "", line = 0, expected = List<Text>()
-  rows = drawn.draw(seed).file.trim_prefix("\u{feff}").split('\n').list()
+  rows = drawn.draw(seed, marks_optional: true).file.trim_prefix("\u{feff}").split('\n').list()
   for index, row in rows {
     input.add("{row}\n")
     line += 1

@@ -39,7 +39,7 @@ pub spec fn with_line(before: Meaning, line: [u8], number: Int) -> Meaning? {
     :choice => with_mark(before, :choice(heading))
     :option => with_mark(before, :option(heading))
     :end => with_mark(before, :end)
-    :minutes | :needs | :teaches | :note => {
+    :minutes | :optional | :needs | :teaches | :note => {
       some(:card(card)) = before.marks.last() else return none
       earlier = before.marks[..before.marks.size - 1]
       Meaning { ..before, marks: earlier + [:card(with_detail(card, keyword, value))] }
@@ -55,6 +55,8 @@ spec fn is_misleading(before: Meaning, keyword: syntax.Keyword, value: Str) -> B
     :period => before.marks.size > 0 or before.period is not none
     :lesson => before.title is not none
     :minutes => before.marks.last() is some(:card(card)) and card.minutes is not none
+    :optional => not (value.lower_ascii() == "yes" or value.lower_ascii() == "no")
+      or (before.marks.last() is some(:card(card)) and card.is_optional)
     :end => value.size > 0
     else => false
   }
@@ -65,12 +67,13 @@ pub spec fn with_mark(before: Meaning, mark: Mark) -> Meaning {
 }
 
 pub spec fn new_card(heading: Heading) -> CardFacts {
-  CardFacts { heading, minutes: none, needs: [], teaches: [], notes: [] }
+  CardFacts { heading, minutes: none, is_optional: false, needs: [], teaches: [], notes: [] }
 }
 
 spec fn with_detail(card: CardFacts, keyword: syntax.Keyword, value: Str) -> CardFacts {
   match keyword {
     :minutes => CardFacts { ..card, minutes: value_of_digits(value, 10) }
+    :optional => CardFacts { ..card, is_optional: value.lower_ascii() == "yes" }
     :needs => CardFacts { ..card, needs: with_names(card.needs, names_in(value)) }
     :teaches => CardFacts { ..card, teaches: with_names(card.teaches, names_in(value)) }
     else => CardFacts { ..card, notes: card.notes + [value] }

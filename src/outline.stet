@@ -5,6 +5,7 @@ import ./lesson { Card, Heading, Option, Step }
 pub spec data CardFacts {
   heading: Heading,
   minutes: Int?,
+  is_optional: Bool,
   needs: List<List<u8>>,
   teaches: List<List<u8>>,
   notes: List<Text>,
@@ -17,6 +18,7 @@ pub spec fn facts_of(card: Card) -> CardFacts {
   CardFacts {
     heading: card.heading,
     minutes: Int(card.minutes),
+    is_optional: card.is_optional,
     needs: card.needs,
     teaches: card.teaches,
     notes: card.notes,

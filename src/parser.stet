@@ -19,11 +19,13 @@ const max_nesting = 1000
 type OpenCard {
   heading: Heading,
   minutes: u32? = none,
+  is_optional: Bool = false,
+  has_optional_line: Bool = false,  // Its value may have been wrong.
   needs: Set<Concept> = Set(),
   teaches: Set<Concept> = Set(),
   notes: List<Text> = [],
   // One of its lines couldn't be read. That may have been its minutes, or the start of another
-  // card, so missing or repeated minutes aren't reported as well.
+  // card, so missing or repeated lines aren't reported as well.
   is_damaged: Bool = false,
 }
 
@@ -79,6 +81,7 @@ fn Parser.read_line(edit self, line: [u8]) {
     :period => @set_period(value)
     :card => @open_card(value)
     :minutes => @set_minutes(value)
+    :optional => @set_optional(value)
     :needs => if edit @current_card("needs") is some(card) { add_concepts(edit card.needs, value) }
     :teaches => {
       if edit @current_card("teaches") is some(card) { add_concepts(edit card.teaches, value) }
@@ -201,6 +204,20 @@ fn Parser.set_minutes(edit self, digits: Str) {
   }
 }
 
+fn Parser.set_optional(edit self, value: Str) {
+  edit card = @current_card("optional") else return
+  if card.has_optional_line and not card.is_damaged {
+    return @report("the card on line {card.heading.line} already has an \"optional:\" line")
+  }
+
+  card.has_optional_line = true
+  match value.lower_ascii() {
+    "yes" => card.is_optional = true
+    "no" => card.is_optional = false
+    else => @report("\"optional:\" has to be yes or no")
+  }
+}
+
 fn Parser.close_card(edit self) {
   claim @card is none and @now_means(old self, (old self).meaning())
 
@@ -216,6 +233,7 @@ fn Parser.close_card(edit self) {
   @add_step(:card(Card {
     heading: card.heading,
     minutes,
+    is_optional: card.is_optional,
     needs: card.needs.keys(),
     teaches: card.teaches.keys(),
     notes: card.notes,

@@ -78,7 +78,7 @@ test "a file from Windows is read" {
 }
 
 test "a lesson is read as it was meant, however it was typed" (seed: u64, period: Length?) {
-  written = drawn.draw(seed, period)
+  written = drawn.draw(seed, period, marks_optional: each(false, true))
   expect parse(written.file) == written.lesson
 }
 
@@ -91,6 +91,35 @@ test "mistakes in a card" {
     == ["2: minutes have to be a whole number, like 10"]
   expect mistakes("card: A\nminutes: {each("4294967296", "99999999999999999999999")}")
     == ["2: that's too many minutes"]
+}
+
+fn optional_flags(file: Str) -> List<Bool> {
+  lesson.all_cards(parse(file).steps).map(each => each.is_optional)
+}
+
+test "a card may be optional, whatever the capitals, and the next one isn't" {
+  yes = each("optional: yes", "Optional: YES", "OPTIONAL :yEs ")
+  expect optional_flags("card: A\n{yes}\nminutes: 1\ncard: B\nminutes: 1") == [true, false]
+  expect optional_flags("card: A\nminutes: 1\n{yes}\n".repeat(2)) == [true, true]
+  expect parse("card: A\nminutes: 1\noptional: {each("no", "NO")}") == parse("card: A\nminutes: 1")
+}
+
+test "a card says yes or no to being optional, at most once" {
+  wrong = `2: "optional:" has to be yes or no`
+  value = each("", "maybe", "y", "true", "yes no", "yes # if there's time")
+  expect mistakes("card: A\noptional: {value}\nminutes: 1") == [wrong]
+  expect mistakes("card: A\noptional: {value}") == [`1: this card has no "minutes:" line`, wrong]
+
+  repeated = `4: the card on line 1 already has an "optional:" line`
+  second = "minutes: 1\noptional: {each("yes", "no")}"
+  expect mistakes("card: A\noptional: {each("yes", "no")}\n{second}") == [repeated]
+  expect mistakes("card: A\noptional: {value}\n{second}") == [wrong, repeated]
+}
+
+test "a mistyped card's lines aren't reported as repeats" {
+  details = "minutes: 1\noptional: yes\n"
+  expect mistakes("card: A\n{details}card B\n{details}").map(each => each.cut(':').0.to_int())
+    == [4]
 }
 
 test "mistakes in a choice" {
@@ -130,7 +159,7 @@ test "a lesson may give its period, once, before its first card or choice" {
 }
 
 test "a card's line after an option or an end doesn't go to the card before it" {
-  keyword = each("minutes", "needs", "teaches", "note")
+  keyword = each("minutes", "optional", "needs", "teaches", "note")
   start = "choice: A\noption: B\ncard: C\nminutes: 1\noption: D\n"
   message = "\"{keyword}:\" has to be under a \"card:\" line"
   expect mistakes("{start}{keyword}: 1\nend") == ["6: {message}"]

@@ -10,6 +10,7 @@ pub type Keyword =
   | period
   | card
   | minutes
+  | optional
   | needs
   | teaches
   | note

@@ -23,6 +23,7 @@ spec fn card_marks(open: OpenCard?) -> [Mark] {
     :card(CardFacts {
       heading: card.heading,
       minutes: if card.minutes is some(minutes) { Int(minutes) } else { none },
+      is_optional: card.is_optional,
       needs: card.needs.keys(),
       teaches: card.teaches.keys(),
       notes: card.notes,
