@@ -39,16 +39,18 @@ pub fn draw(seed: u64, period: Length? = none, marks_optional: Bool = false) -> 
 }
 
 // For a test that walks every path, whatever its seed. A few seeds give far too many to walk.
-pub fn draw_walkable(seed: u64, period: Length? = none) -> Drawn {
-  written = draw(seed, period)
-  if path_count(written.lesson.steps) <= 5000 { written } else { draw_walkable(seed +% 1, period) }
+pub fn draw_walkable(seed: u64, period: Length? = none, marks_optional: Bool = false) -> Drawn {
+  written = draw(seed, period, marks_optional)
+  if path_count(written.lesson.steps) <= 5000 { return written }
+  draw_walkable(seed +% 1, period, marks_optional)
 }
 
 fn path_count(steps: [Step]) -> Int {
   var count = 1
   for step in steps {
-    if step is :choice(choice) {
-      count *= choice.options.sum(option => path_count(option.steps))
+    count *= match step {
+      :card(card) => if card.is_optional { 2 } else { 1 }
+      :choice(choice) => choice.options.sum(option => path_count(option.steps))
     }
   }
 

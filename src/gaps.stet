@@ -1,7 +1,7 @@
 // Finds the places where some path needs a concept that it hasn't taught. It never lists the paths,
-// since each choice at least doubles their number.
+// since each choice or optional card at least doubles their number.
 import ./lesson { Card, Choice, Concept, Heading, Lesson, Pick, Step }
-import ./paths { Route, cards_on, is_offered, is_path }
+import ./paths { Route, branch, cards_on, is_offered, is_path }
 
 part proofs/gaps
 
@@ -26,11 +26,13 @@ spec fn exposes(steps: [Step], picks: [Pick], need: Need) -> Bool {
 
   if steps.size == 0 { return false }
   match steps[0] {
-    :card(card) => (picks.size == 0 and card.heading == need.card and card.needs.has(need.concept))
+    :card(card) if not card.is_optional => (picks.size == 0
+        and card.heading == need.card
+        and card.needs.has(need.concept))
       or (not card.teaches.has(need.concept) and exposes(steps[1..], picks, need))
-    :choice(choice) => picks.size > 0
-      and is_offered(choice, picks[0])
-      and exposes(choice.options[picks[0].index].steps + steps[1..], picks[1..], need)
+    else => picks.size > 0
+      and is_offered(steps[0], picks[0])
+      and exposes(branch(steps[0], picks[0]) + steps[1..], picks[1..], need)
   }
 }
 
@@ -125,7 +127,8 @@ fn summarize_step(step: Step) -> Summary {
 
   match step {
     :card(card) => Summary {
-      taught: Set.of(card.teaches),
+      // A card that may be skipped can't be counted on, but its own needs still have to be met.
+      taught: if card.is_optional { Set() } else { Set.of(card.teaches) },
       unmet: card.needs.map(concept => Need { card: card.heading, concept }),
     }
     :choice(choice) => summarize_choice(choice)
@@ -183,7 +186,7 @@ fn walk(steps: [Step], need: Need, edit picks: List<Pick>) -> Reach {
 
     spec before = picks
     reach = match step {
-      :card(card) => walk_card(card, need)
+      :card(card) => walk_card(card, need, edit picks)
       :choice(choice) => walk_choice(choice, need, edit picks)
     }
 
@@ -198,10 +201,21 @@ fn walk(steps: [Step], need: Need, edit picks: List<Pick>) -> Reach {
   :end
 }
 
-fn walk_card(card: Card, need: Need) -> Reach {
-  claim reaches([:card(card)], [], need, result)
+// Skips an optional card, unless it's the need's.
+fn walk_card(card: Card, need: Need, edit picks: List<Pick>) -> Reach {
+  claim picks.starts_with(old picks)
+  claim reaches([:card(card)], picks[(old picks).size..], need, result)
 
-  if card.heading == need.card and card.needs.has(need.concept) { return :card }
+  if card.heading == need.card and card.needs.has(need.concept) {
+    if card.is_optional { picks.push(:do(card.heading)) }
+    return :card
+  }
+
+  if card.is_optional {
+    picks.push(:skip(card.heading))
+    return :end
+  }
+
   if card.teaches.has(need.concept) { :neither } else { :end }
 }
 
@@ -222,7 +236,7 @@ fn walk_choice(choice: Choice, need: Need, edit picks: List<Pick>) -> Reach {
 
     // Any picks from `start` to `kept` lead through an earlier option.
     kept = picks.size
-    picks.push(Pick { choice: choice.heading, option: option.heading, index })
+    picks.push(:option(choice.heading, option.heading, index))
     reach = walk(option.steps, need, edit picks)
     if reach is :card {
       picks.remove_range(start, kept)

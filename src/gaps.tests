@@ -10,10 +10,18 @@ fn gaps_in(lesson: Lesson) -> List<Gap> {
   }
 }
 
+fn pick_name(pick: Pick) -> Text {
+  match pick {
+    :option(_, option, _) => option.title
+    :do(card) => "do:{card.title}"
+    :skip(card) => "skip:{card.title}"
+  }
+}
+
 // Describes each gap as "card needs concept after [picks]".
 fn described(file: Str) -> List<Text> {
   gaps_in(parser.parse(file)).map(gap => {
-    picks = gap.picks.map(pick => pick.option.title).join(" ")
+    picks = gap.picks.map(pick_name).join(" ")
     "{gap.need.card.title} needs {gap.need.concept} after [{picks}]"
   })
 }
@@ -58,30 +66,61 @@ test "one bad path is found among 2^80" {
   expect described(choice.repeat(80) + needing("a")) == ["Use needs a after [{"No ".repeat(79)}No]"]
 }
 
+fn optional(card: Str) -> Text { "{card}optional: yes\n" }
+
+test "what an optional card teaches can't be counted on, even by another optional card" {
+  extra = optional(teaching("a"))
+  expect described(extra + needing("a")) == ["Use needs a after [skip:Teach]"]
+  expect described(extra + optional(needing("a"))) == ["Use needs a after [skip:Teach do:Use]"]
+  expect described(either("Lab", teaching("a"), "Demo", extra) + needing("a"))
+    == ["Use needs a after [Demo skip:Teach]"]
+  expect described(each("prior: a\n" + extra, extra + teaching("a")) + needing("a")) == []
+}
+
+test "an optional card's own needs have to be met" {
+  expect described(optional(needing("a"))) == ["Use needs a after [do:Use]"]
+  expect described(teaching("a") + optional(needing("a"))) == []
+}
+
+test "one bad way to do or skip 80 optional cards is found" {
+  expect described(optional(teaching("a")).repeat(80) + needing("a"))
+    == ["Use needs a after [{"skip:Teach ".repeat(79)}skip:Teach]"]
+}
+
+// Returns whether the lesson is sound.
+fn expect_gaps_by_trying(lesson: Lesson) -> Bool {
+  found = gaps_in(lesson)
+  expected = model.gaps_by_trying(lesson)
+  expect found.all(gap => expected.has(gap))
+  expect expected.all(gap => found.count(each => each.need == gap.need) == 1)
+  expect found.map(gap => gap.need.card.line).is_sorted()
+  found.is_empty()
+}
+
 test "the gaps are those that trying every path finds, once each and in the file's order" {
   set_time_limit(120s)
   var sound_count = 0
   for seed in 0..400 {
-    lesson = drawn.draw(u64(seed)).lesson
-    found = gaps_in(lesson)
-    expected = model.gaps_by_trying(lesson)
-    expect found.all(gap => expected.has(gap))
-    expect expected.all(gap => found.count(each => each.need == gap.need) == 1)
-    expect found.map(gap => gap.need.card.line).is_sorted()
-    if found.is_empty() { sound_count += 1 }
+    if expect_gaps_by_trying(drawn.draw(u64(seed)).lesson) { sound_count += 1 }
   }
 
   expect 100 <= sound_count <= 300  // Both verdicts were tried.
 }
 
+test "so are the gaps of a lesson with optional cards" (seed: u64) {
+  set_time_limit(120s)
+  _ = expect_gaps_by_trying(drawn.draw_walkable(seed, marks_optional: true).lesson)
+}
+
 // What may be beside an inner choice.
-type Filler = nothing | teacher | gap | choice
+type Filler = nothing | teacher | gap | choice | optional
 
 fn Filler.steps(self) -> Text {
   match self {
     :nothing => ""
     :teacher => teaching("a")
     :gap => needing("b")
+    :optional => optional(teaching("a"))
     :choice => either("Yes", teaching("a"), "No", "")
   }
 }

@@ -49,5 +49,8 @@ pub fn all_cards(steps: [Step]) -> List<Card> {
   })
 }
 
-// A teacher's decision at a choice. `index` is the option's position in it.
-pub data Pick { choice: Heading, option: Heading, index: Size }
+// A teacher's decision at a choice or at an optional card.
+pub type Pick =
+  | option(choice: Heading, option: Heading, index: Size)  // `index` is the option's position.
+  | do(Heading)
+  | skip(Heading)

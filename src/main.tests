@@ -74,6 +74,38 @@ test "every gap is reported, even one that no choice leads to" with scenarios {
   })
 }
 
+test "a rejection says which optional cards to skip, and to do the one with the gap"
+    with scenarios {
+  lesson = """
+    card: Pizza clip
+      minutes: 4
+      optional: yes
+      teaches: halves
+    choice: Practice
+      option: Stations
+      option: Worksheet
+        card: Challenge
+          minutes: 7
+          optional: yes
+          needs: halves
+    end
+    """
+  with_lesson(lesson, () => {
+    stderr = """
+      in:8: card "Challenge" needs "halves" before it's taught
+        These choices expose the gap:
+          1. Skip the optional card "Pizza clip" (line 1).
+          2. At "Practice" (line 5), pick "Worksheet" (line 7).
+          3. Do the optional card "Challenge" (line 8).
+        It's taught only by "Pizza clip" (line 1).
+
+      No plan was printed: the lesson has 1 gap.
+
+      """
+    expect run_command("in") == CommandResult { exit_code: 1, stderr }
+  })
+}
+
 test "a hint names every card that teaches the concept, wherever it is" with scenarios {
   lesson = """
     choice: Explore

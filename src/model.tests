@@ -1,11 +1,15 @@
 // Lists every path through a lesson, for the tests to compare answers with.
 import ./gaps { Gap, Need }
-import ./lesson { Card, Lesson, Pick, Step }
+import ./lesson { Card, Heading, Lesson, Pick, Step }
 
 // A card on a path, and the picks that were made before it.
 pub data Visit { card: Card, picks: List<Pick> }
 
 pub data Walk { visits: List<Visit> = [], picks: List<Pick> = [] }
+
+fn Walk.options(self) -> List<Heading> {
+  @picks.filter_map(pick => if pick is :option(_, option, _) { option } else { none })
+}
 
 // Lists every way to carry on from `start` through the steps.
 pub fn all_walks(steps: [Step], start: Walk = Walk {}) -> List<Walk> {
@@ -14,11 +18,16 @@ pub fn all_walks(steps: [Step], start: Walk = Walk {}) -> List<Walk> {
     var longer = List<Walk>()
     for walk in walks {
       match step {
+        :card(card) if card.is_optional => {
+          longer.push(Walk { ..walk, picks: walk.picks + [:skip(card.heading)] })
+          picks = walk.picks + [:do(card.heading)]
+          longer.push(Walk { visits: walk.visits + [Visit { card, picks }], picks })
+        }
         :card(card) => {
           longer.push(Walk { ..walk, visits: walk.visits + [Visit { card, picks: walk.picks }] })
         }
         :choice(choice) => for index, option in choice.options {
-          pick = Pick { choice: choice.heading, option: option.heading, index }
+          pick = Pick.option(choice.heading, option.heading, index)
           longer.append(all_walks(option.steps, Walk { ..walk, picks: walk.picks + [pick] }))
         }
       }
@@ -65,7 +74,7 @@ pub fn trials(steps: [Step]) -> Map<Int, Trial> {
   for walk in all_walks(steps) {
     cards = walk.visits.map(visit => visit.card)
     whole = cards.sum(card => Int(card.minutes))
-    for heading in cards.map(card => card.heading) + walk.picks.map(pick => pick.option) {
+    for heading in cards.map(card => card.heading) + walk.options() {
       // A path only ever goes down the file.
       rest = cards.filter(card => card.heading.line > heading.line).sum(card => Int(card.minutes))
       edit trial = best.get_or_insert(heading.line, Trial { whole, rest })

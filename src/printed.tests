@@ -207,7 +207,12 @@ fn gap_text(gap: Gap) -> Text {
 fn picks_text(picks: [Pick]) -> Text {
   var text = ""
   for index, pick in picks {
-    text.add("\n    {index + 1}. At {cited(pick.choice)}, pick {cited(pick.option)}.")
+    text.add("\n    {index + 1}. ")
+    text.add(match pick {
+      :option(choice, option, _) => "At {cited(choice)}, pick {cited(option)}."
+      :do(card) => "Do the optional card {cited(card)}."
+      :skip(card) => "Skip the optional card {cited(card)}."
+    })
   }
 
   text

@@ -42,11 +42,16 @@ pub fn overrun(file_name: Str, found: Overrun) -> Text {
 
 fn pick_rows(picks: [Pick]) -> List<Text> {
   var rows = List<Text>()
-  for index, pick in picks {
-    rows.push("    {index + 1}. At {cite(pick.choice)}, pick {cite(pick.option)}.")
-  }
-
+  for index, pick in picks { rows.push("    {index + 1}. {instruction(pick)}.") }
   rows
+}
+
+fn instruction(pick: Pick) -> Text {
+  match pick {
+    :option(choice, option, _) => "At {cite(choice)}, pick {cite(option)}"
+    :do(card) => "Do the optional card {cite(card)}"
+    :skip(card) => "Skip the optional card {cite(card)}"
+  }
 }
 
 // Where a lesson's concepts come from, for suggesting how to close a gap.

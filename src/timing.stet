@@ -109,8 +109,8 @@ fn quickest_picks_at(choice: Choice) -> List<Pick> {
   times = choice.options.map(option => of_steps(option.steps).shortest)
   index = times.find_min_by(time => time) else panic("a choice has options")
   option = choice.options[index]
-  var picks: List<Pick> = [Pick { choice: choice.heading, option: option.heading, index }]
+  var picks: List<Pick> = [:option(choice.heading, option.heading, index)]
   picks.append(quickest_picks(option.steps))
-  proof paths.picked(choice, picks)
+  proof paths.picked(:choice(choice), picks)
   picks
 }

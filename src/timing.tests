@@ -31,5 +31,6 @@ test "the times are those that trying every path finds" {
 
 test "the quickest picks go through inner choices, and take the first of a tie" {
   file = either(card(4), either(card(3), card(3))) + card(1) + either("", card(0))
-  expect quickest_picks(parser.parse(file).steps).map(pick => pick.index) == [1, 0, 0]
+  expect quickest_picks(parser.parse(file).steps)[..]
+    is [:option(_, _, 1), :option(_, _, 0), :option(_, _, 0)]
 }

@@ -8,7 +8,7 @@ spec fn always_teach(steps: [Step], concept: Concept) -> Bool {
 
 spec fn step_teaches(step: Step, concept: Concept) -> Bool {
   match step {
-    :card(card) => card.teaches.has(concept)
+    :card(card) => not card.is_optional and card.teaches.has(concept)
     :choice(choice) => every option in choice.options { always_teach(option.steps, concept) }
   }
 }
@@ -49,11 +49,9 @@ proof fn exposes_after(first: [Step], picks: [Pick], rest: [Step], rest_picks: [
 
   if first.size == 0 { return }
   match first[0] {
-    :card(_) => exposes_after(first[1..], picks, rest, rest_picks, need)
-    :choice(choice) => {
-      inner = choice.options[picks[0].index].steps
-      exposes_after(inner + first[1..], picks[1..], rest, rest_picks, need)
-    }
+    :card(card) if not card.is_optional => exposes_after(first[1..], picks, rest, rest_picks, need)
+    else =>
+      exposes_after(branch(first[0], picks[0]) + first[1..], picks[1..], rest, rest_picks, need)
   }
 }
 
@@ -64,13 +62,10 @@ proof fn exposes_before(first: [Step], picks: [Pick], rest: [Step], need: Need) 
   decreases (picks.size, first.size)
 
   match first[0] {
-    :card(_) => if exposes(first[1..], picks, need) {
+    :card(card) if not card.is_optional => if exposes(first[1..], picks, need) {
       exposes_before(first[1..], picks, rest, need)
     }
-    :choice(choice) => {
-      inner = choice.options[picks[0].index].steps
-      exposes_before(inner + first[1..], picks[1..], rest, need)
-    }
+    else => exposes_before(branch(first[0], picks[0]) + first[1..], picks[1..], rest, need)
   }
 }
 
@@ -99,7 +94,7 @@ proof fn unmet_is_found(steps: [Step], picks: [Pick], at: Int, need: Need) {
   decreases (picks.size, steps.size)
 
   match steps[0] {
-    :card(card) => if at > 0 {
+    :card(card) if not card.is_optional => if at > 0 {
       prove cards_on(steps, picks)[0] == card
       prove every i in 0..at {
         cards_on(steps[1..], picks)[i] == cards_on(steps, picks)[i + 1]
@@ -107,8 +102,7 @@ proof fn unmet_is_found(steps: [Step], picks: [Pick], at: Int, need: Need) {
 
       unmet_is_found(steps[1..], picks, at - 1, need)
     }
-    :choice(choice) =>
-      unmet_is_found(choice.options[picks[0].index].steps + steps[1..], picks[1..], at, need)
+    else => unmet_is_found(branch(steps[0], picks[0]) + steps[1..], picks[1..], at, need)
   }
 }
 
@@ -119,12 +113,13 @@ spec fn position(steps: [Step], picks: [Pick], need: Need) -> Int {
   decreases (picks.size, steps.size)
 
   match steps[0] {
-    :card(card) => if card.heading == need.card and card.needs.has(need.concept) {
+    :card(card) if not card.is_optional => if card.heading == need.card
+        and card.needs.has(need.concept) {
       0
     } else {
       1 + position(steps[1..], picks, need)
     }
-    :choice(choice) => position(choice.options[picks[0].index].steps + steps[1..], picks[1..], need)
+    else => position(branch(steps[0], picks[0]) + steps[1..], picks[1..], need)
   }
 }
 

@@ -61,13 +61,13 @@ proof fn option_time(choice: Choice, index: Size, minutes: Int) {
   claim some_path_takes([:choice(choice)], minutes)
 
   option = choice.options[index]
-  pick = Pick { choice: choice.heading, option: option.heading, index }
+  pick = Pick.option(choice.heading, option.heading, index)
   prove every route: Route {
     if is_path(option.steps, route.picks) {
       some_path_takes([:choice(choice)], minutes_on(option.steps, route.picks))
     }
   } by {
-    paths.picked(choice, [pick] + route.picks)
+    paths.picked(:choice(choice), [pick] + route.picks)
   }
 }
 
