@@ -718,6 +718,104 @@ test "all that's inside an option that's too long is too long, and 0:00 follows 
   })
 }
 
+const fractions = """
+  lesson: Adding fractions
+  prior: equivalent fractions
+
+  card: Do now
+    minutes: 5
+    needs: equivalent fractions
+  card: Pizza clip
+    minutes: 4
+    optional: yes
+  card: Worked examples
+    minutes: 12
+    needs: equivalent fractions
+    teaches: common denominator
+  choice: Practice
+    option: Stations
+      card: Four stations
+        minutes: 20
+        needs: common denominator
+    option: Worksheet
+      card: Worksheet
+        minutes: 14
+        needs: common denominator
+      card: Challenge problem
+        optional: yes
+        minutes: 7
+        needs: common denominator
+  end
+  card: Fraction bingo
+    minutes: 10
+    Optional: YES
+    note: The cards are in the blue box.
+  card: Exit ticket
+    minutes: 4
+    optional: no
+    needs: common denominator
+  """
+
+test "the plan marks optional cards, and only the longest times count them" with scenarios {
+  with_lesson(fractions, () => {
+    stdout = """
+      Adding fractions
+      ========================================================================
+      Shortest running time: 35 min
+      Longest running time:  56 min
+      Prior knowledge:       equivalent fractions
+
+      [ ] Do now ....................................................... 5 min
+          Needs:   equivalent fractions
+
+      [ ] Pizza clip (optional) ........................................ 4 min
+
+      [ ] Worked examples ............................................. 12 min
+          Needs:   equivalent fractions
+          Teaches: common denominator
+
+      CHOICE 1: Practice (pick one) ................................ 14-21 min
+      |
+      +-( ) Option 1A: Stations ....................................... 20 min
+      |
+      |   [ ] Four stations ........................................... 20 min
+      |       Needs:   common denominator
+      |
+      +-( ) Option 1B: Worksheet ................................... 14-21 min
+      |
+      |   [ ] Worksheet ............................................... 14 min
+      |       Needs:   common denominator
+      |
+      |   [ ] Challenge problem (optional) ............................. 7 min
+      |       Needs:   common denominator
+      |
+      END OF CHOICE 1
+
+      [ ] Fraction bingo (optional) ................................... 10 min
+          Note:    The cards are in the blue box.
+
+      [ ] Exit ticket .................................................. 4 min
+          Needs:   common denominator
+
+      """
+    expect run_command("in") == CommandResult { exit_code: 0, stdout }
+  })
+}
+
+test "a wrong or repeated optional: is a syntax error" with scenarios {
+  with_lesson("card: Puzzle\n  minutes: 9\n  optional: maybe\n", () => {
+    conclusion = "No plan was printed: the lesson has 1 syntax error.\n"
+    expect run_command("in") == CommandResult {
+      exit_code: 2,
+      stderr: "in:3: \"optional:\" has to be yes or no\n{conclusion}",
+    }
+
+    twice = "card: Puzzle\n  optional: yes\n  minutes: 9\n  optional: yes\n"
+    stderr = "-:4: the card on line 1 already has an \"optional:\" line\n{conclusion}"
+    expect run_command("-", input: twice) == CommandResult { exit_code: 2, stderr }
+  })
+}
+
 type Place = prior | needs | teaches | command_line
 
 fn reading(list: Str, place: Place) -> Reading {
@@ -763,9 +861,11 @@ fn run_drawn(
   (lesson, run_command(arguments + options, input: written.file))
 }
 
-test "a lesson's text leads to its whole plan, once its gaps are prior knowledge" (seed: u64)
-    with scenarios {
-  written = drawn.draw_walkable(seed)
+test "a lesson's text leads to its whole plan, once its gaps are prior knowledge" (
+  seed: u64,
+  marks_optional: Bool,
+) with scenarios {
+  written = drawn.draw_walkable(seed, none, marks_optional)
   missing = Set.of(model.gaps_by_trying(written.lesson).map(gap => gap.need.concept)).keys()
   with_lesson("", () => {
     (lesson, outcome) = run_drawn(written, missing)
@@ -774,11 +874,15 @@ test "a lesson's text leads to its whole plan, once its gaps are prior knowledge
   })
 }
 
-test "a lesson's text leads to a rejection with each of its gaps, if it has any" (seed: u64)
-    with scenarios {
+test "a lesson's text leads to a rejection with each of its gaps, if it has any" (
+  seed: u64,
+  marks_optional: Bool,
+) with scenarios {
   with_lesson("", () => {
-    (lesson, outcome) =
-      run_drawn(drawn.draw_walkable(seed), if seed % 3 == 0 { ["mass"] } else { [] })
+    (lesson, outcome) = run_drawn(
+      drawn.draw_walkable(seed, none, marks_optional),
+      if seed % 3 == 0 { ["mass"] } else { [] },
+    )
     if model.gaps_by_trying(lesson).is_empty() {
       expect outcome.exit_code == 0 and outcome.stderr == ""
       expect printed.read_plan(outcome.stdout) == printed.expected_plan(lesson)

@@ -139,7 +139,8 @@ fn timed(label: Str, title: Str, time: RunningTime, width: Int) -> List<Text> {
 }
 
 fn card_block(card: Card, cue: Cue?, width: Int) -> Block {
-  title = with_figure(labeled("[ ] ", card.heading.title, width), "{card.minutes} min", width)
+  name = "{card.heading.title}{if card.is_optional { " (optional)" } else { "" }}"
+  title = with_figure(labeled("[ ] ", name, width), "{card.minutes} min", width)
   var block = Block.tied(title, cue_rows(cue, width))
   if not card.needs.is_empty() {
     block.rows.append(labeled("    Needs:   ", card.needs.join(", "), width))

@@ -131,6 +131,12 @@ test "a row about the period wraps as a note does" {
     .contains("\n{margin}|     Too long: 4294967290 min over at\n{margin}|               best\n")
 }
 
+test "(optional) wraps with its title" {
+  title = "word ".repeat(12) + "last"
+  expect plan_for("card: {title}\nminutes: 4\noptional: yes")
+    .ends_with("\n[ ] {title}\n    (optional) {".".repeat(51)} 4 min\n")
+}
+
 test "options are lettered like a spreadsheet's columns" {
   expect [0, 25, 26, 27, 701, 702].map(n => letters(n)) == ["A", "Z", "AA", "AB", "ZZ", "AAA"]
 }

@@ -134,7 +134,8 @@ fn step_items(steps: [Step], bell: Bell?, depth: Int, edit choice_count: Int) ->
 }
 
 fn card_texts(card: Card, bell: Bell?) -> List<Text> {
-  var texts: List<Text> = ["[ ] {card.heading.title} .. {card.minutes} min"]
+  mark = if card.is_optional { "(optional) " } else { "" }
+  var texts: List<Text> = ["[ ] {card.heading.title} {mark}.. {card.minutes} min"]
   if bell?.latest(card.heading) is some(time) { texts.push("End by: {time}") }
   if not card.needs.is_empty() { texts.push("Needs: {card.needs.join(", ")}") }
   if not card.teaches.is_empty() { texts.push("Teaches: {card.teaches.join(", ")}") }

@@ -55,6 +55,7 @@ pub fn of_step(step: Step) -> RunningTime {
 
   proof if step is :card(card) { one_card(card) }
   match step {
+    :card(card) if card.is_optional => RunningTime { shortest: 0, longest: card.minutes }
     :card(card) => RunningTime { shortest: card.minutes, longest: card.minutes }
     :choice(choice) => of_choice(choice)
   }

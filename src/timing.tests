@@ -15,6 +15,14 @@ test "one option can hold both the quickest path and the slowest" {
   expect time_of(file) == RunningTime { shortest: 6, longest: 36 }
 }
 
+fn extra(minutes: Int) -> Text { "{card(minutes)}optional: yes\n" }
+
+test "the shortest time leaves optional cards out, and the longest counts them" {
+  expect time_of(extra(4)) == RunningTime { shortest: 0, longest: 4 }
+  expect time_of(card(5) + either(card(20), card(14) + extra(7)) + extra(10))
+    == RunningTime { shortest: 19, longest: 36 }
+}
+
 test "the longest cards add up exactly" {
   expect time_of(card(4_294_967_295).repeat(3)).longest == 12_884_901_885
 }
