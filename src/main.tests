@@ -802,6 +802,65 @@ test "the plan marks optional cards, and only the longest times count them" with
   })
 }
 
+const quiz_with_puzzle = """
+  card: Quiz
+    minutes: 20
+  card: Puzzle
+    minutes: 9
+    optional: yes
+  card: Go over the quiz
+    minutes: 11
+  """
+
+test "a lesson is refused if it doesn't fit even without its optional cards" with scenarios {
+  with_lesson(quiz_with_puzzle, () => {
+    stderr = """
+      in: the lesson takes at least 31 min, but the period is 30 min
+        That time assumes that optional cards are left out.
+
+      No plan was printed: the lesson doesn't fit the period.
+
+      """
+    expect run_command("in --period 30") == CommandResult { exit_code: 1, stderr }
+    expect run_command("in --period 31").exit_code == 0
+  })
+}
+
+test "so is one with sixty optional cards" with scenarios {
+  var lesson = "card: Start\nminutes: 30\n"
+  for n in 1..=60 { lesson.add("card: Extra {n}\nminutes: {n}\noptional: yes\n") }
+  with_lesson(lesson + "card: Finish\nminutes: 16\n", () => {
+    stderr = """
+      in: the lesson takes at least 46 min, but the period is 45 min
+        That time assumes that optional cards are left out.
+
+      No plan was printed: the lesson doesn't fit the period.
+
+      """
+    expect run_command("in --period 45") == CommandResult { exit_code: 1, stderr }
+  })
+}
+
+test "a refusal mentions optional cards only if its own path skips one" with scenarios {
+  plain = "option: Plain\ncard: A\nminutes: 9\n"
+  extra = "option: Extra\ncard: B\nminutes: 9\ncard: C\nminutes: {each(0, 5)}\noptional: yes\n"
+  with_lesson("choice: Tie\n{extra}{plain}end", () => {
+    stderr = """
+      in: the lesson takes at least 9 min, but the period is 8 min
+        That time assumes that optional cards are left out.
+        These choices make a quickest path:
+          1. At "Tie" (line 1), pick "Extra" (line 2).
+
+      No plan was printed: the lesson doesn't fit the period.
+
+      """
+    expect run_command("in --period 8") == CommandResult { exit_code: 1, stderr }
+
+    other = run_command("- --period 8", input: "choice: Tie\n{plain}{extra}end")
+    expect other.stderr.contains(`pick "Plain"`) and not other.stderr.contains("optional")
+  })
+}
+
 test "a wrong or repeated optional: is a syntax error" with scenarios {
   with_lesson("card: Puzzle\n  minutes: 9\n  optional: maybe\n", () => {
     conclusion = "No plan was printed: the lesson has 1 syntax error.\n"

@@ -184,7 +184,7 @@ pub fn overrun_text(lesson: Lesson) -> Text? {
   times = model.times_by_trying(lesson.steps)
   if times.any(time => time <= period) { return none }
 
-  // The walks are listed with earlier options first.
+  // The walks are listed with earlier options first, and with a card skipped before it's done.
   least = times.sorted()[0]
   picks = model.all_walks(lesson.steps)[try times.find(least)].picks
   start = "-: the lesson takes at least {least} min, but the period is {period} min\n"
@@ -192,7 +192,12 @@ pub fn overrun_text(lesson: Lesson) -> Text? {
     return start + "  It has no choices, so there's only one path."
   }
 
-  start + "  These choices make a quickest path:" + picks_text(picks)
+  options = picks.filter(pick => pick is not :skip(_))
+  left_out = "  That time assumes that optional cards are left out."
+  if options.is_empty() { return start + left_out }
+
+  skips = if options.size < picks.size { "{left_out}\n" } else { "" }
+  start + skips + "  These choices make a quickest path:" + picks_text(options)
 }
 
 fn gap_text(gap: Gap) -> Text {

@@ -30,13 +30,14 @@ pub fn overrun(file_name: Str, found: Overrun) -> Text {
   var rows: List<Text> = [
     "{file_name}: the lesson takes at least {found.shortest} min, but the period is {found.period.minutes} min",
   ]
-  if found.picks.is_empty() {
-    rows.push("  It has no choices, so there's only one path.")
-  } else {
-    rows.push("  These choices make a quickest path:")
+  if found.picks.is_empty() { rows.push("  It has no choices, so there's only one path.") }
+  if found.picks.any(pick => pick is :skip(_)) {
+    rows.push("  That time assumes that optional cards are left out.")
   }
 
-  rows.append(pick_rows(found.picks))
+  options = found.picks.filter(pick => pick is :option(_, _, _))
+  if not options.is_empty() { rows.push("  These choices make a quickest path:") }
+  rows.append(pick_rows(options))
   rows.join("\n")
 }
 

@@ -87,7 +87,7 @@ spec fn is_quickest(steps: [Step], picks: [Pick]) -> Bool {
   is_path(steps, picks) and is_shortest(steps, minutes_on(steps, picks))
 }
 
-// Where options tie, it takes the first.
+// It skips every optional card, even one of no minutes. Where options tie, it takes the first.
 pub fn quickest_picks(steps: [Step]) -> List<Pick> {
   claim is_quickest(steps, result)
 
@@ -96,7 +96,11 @@ pub fn quickest_picks(steps: [Step]) -> List<Pick> {
     // Picks in different steps are independent, so the quickest for each are the quickest for all.
     invariant is_quickest(steps[..at], picks)
 
-    more = if step is :choice(choice) { quickest_picks_at(choice) } else { [] }
+    more: List<Pick> = match step {
+      :card(card) => if card.is_optional { [:skip(card.heading)] } else { [] }
+      :choice(choice) => quickest_picks_at(choice)
+    }
+
     proof quickest_adds(steps[..at], picks, [step], more)
     picks.append(more)
   }
