@@ -802,6 +802,115 @@ test "the plan marks optional cards, and only the longest times count them" with
   })
 }
 
+test "an optional card gets a time to end by, or else is too long" with scenarios {
+  with_lesson(fractions, () => {
+    stdout = """
+      Adding fractions
+      ========================================================================
+      Shortest running time: 35 min
+      Longest running time:  56 min
+      Class period:          42 min, 10:15-10:57
+      Prior knowledge:       equivalent fractions
+
+      [ ] Do now ....................................................... 5 min
+          End by:  10:27
+          Needs:   equivalent fractions
+
+      [ ] Pizza clip (optional) ........................................ 4 min
+          End by:  10:27
+
+      [ ] Worked examples ............................................. 12 min
+          End by:  10:39
+          Needs:   equivalent fractions
+          Teaches: common denominator
+
+      CHOICE 1: Practice (pick one) ................................ 14-21 min
+      |
+      +-( ) Option 1A: Stations ....................................... 20 min
+      |     Pick by: 10:33
+      |
+      |   [ ] Four stations ........................................... 20 min
+      |       End by:  10:53
+      |       Needs:   common denominator
+      |
+      +-( ) Option 1B: Worksheet ................................... 14-21 min
+      |     Pick by: 10:39
+      |
+      |   [ ] Worksheet ............................................... 14 min
+      |       End by:  10:53
+      |       Needs:   common denominator
+      |
+      |   [ ] Challenge problem (optional) ............................. 7 min
+      |       End by:  10:53
+      |       Needs:   common denominator
+      |
+      END OF CHOICE 1
+
+      [ ] Fraction bingo (optional) ................................... 10 min
+          Too long: 3 min over at best
+          Note:    The cards are in the blue box.
+
+      [ ] Exit ticket .................................................. 4 min
+          End by:  10:57
+          Needs:   common denominator
+
+      """
+    expect run_command("in --period 42 --start 10:15") == CommandResult { exit_code: 0, stdout }
+  })
+}
+
+test "an optional card says that it's too long even if its option does" with scenarios {
+  lesson = """
+    choice: Reading
+      option: Aloud
+        card: Read the chapter
+          minutes: 25
+        card: Act it out
+          minutes: 6
+          optional: yes
+      option: Alone
+        card: Silent reading
+          minutes: 10
+          optional: yes
+    end
+    card: Discuss
+      minutes: 8
+    """
+  with_lesson(lesson, () => {
+    stdout = """
+      Lesson plan
+      ========================================================================
+      Shortest running time: 8 min
+      Longest running time:  39 min
+      Class period:          18 min
+      Prior knowledge:       none
+
+      CHOICE 1: Reading (pick one) .................................. 0-31 min
+      |
+      +-( ) Option 1A: Aloud ....................................... 25-31 min
+      |     Too long: 15 min over at best
+      |
+      |   [ ] Read the chapter ........................................ 25 min
+      |
+      |   [ ] Act it out (optional) .................................... 6 min
+      |       Too long: 21 min over at best
+      |
+      +-( ) Option 1B: Alone ........................................ 0-10 min
+      |     Pick by: minute 10
+      |
+      |   [ ] Silent reading (optional) ............................... 10 min
+      |       End by:  minute 10
+      |
+      END OF CHOICE 1
+
+      [ ] Discuss ...................................................... 8 min
+          End by:  minute 18
+
+      """
+    expect run_command("in --period 18") == CommandResult { exit_code: 0, stdout }
+  })
+}
+
 const quiz_with_puzzle = """
   card: Quiz
     minutes: 20
@@ -811,6 +920,30 @@ const quiz_with_puzzle = """
   card: Go over the quiz
     minutes: 11
   """
+
+test "a lesson that just fits without its optional card is printed" with scenarios {
+  with_lesson(quiz_with_puzzle, () => {
+    stdout = """
+      Lesson plan
+      ========================================================================
+      Shortest running time: 31 min
+      Longest running time:  40 min
+      Class period:          31 min
+      Prior knowledge:       none
+
+      [ ] Quiz ........................................................ 20 min
+          End by:  minute 20
+
+      [ ] Puzzle (optional) ............................................ 9 min
+          Too long: 9 min over at best
+
+      [ ] Go over the quiz ............................................ 11 min
+          End by:  minute 31
+
+      """
+    expect run_command("in --period 31") == CommandResult { exit_code: 0, stdout }
+  })
+}
 
 test "a lesson is refused if it doesn't fit even without its optional cards" with scenarios {
   with_lesson(quiz_with_puzzle, () => {
@@ -822,7 +955,6 @@ test "a lesson is refused if it doesn't fit even without its optional cards" wit
 
       """
     expect run_command("in --period 30") == CommandResult { exit_code: 1, stderr }
-    expect run_command("in --period 31").exit_code == 0
   })
 }
 
@@ -967,9 +1099,10 @@ test "with a period, a lesson's text leads to the times or the rejection that it
   in_file: Length?,
   path: u16,
   start: MinuteOfDay?,
+  marks_optional: Bool,
 ) with scenarios {
   set_time_limit(120s)
-  written = drawn.draw_walkable(seed, in_file)
+  written = drawn.draw_walkable(seed, in_file, marks_optional)
   missing = Set.of(model.gaps_by_trying(written.lesson).map(gap => gap.need.concept)).keys()
   also_known = if seed % 5 == 0 { missing[..0] } else { missing[..] }
 

@@ -99,15 +99,22 @@ fn Timetable.limit(self, heading: Heading) -> Limit {
 }
 
 fn Timetable.card_cue(self, card: Card) -> Cue? {
-  :latest(minute) = @limit(card.heading) else return none
-  Cue { label: "End by:  ", text: @period.time_at(minute) }
+  match @limit(card.heading) {
+    :latest(minute) => Cue { label: "End by:  ", text: @period.time_at(minute) }
+    // Any other card is too long only if its option is, which says so.
+    :over(excess) => if card.is_optional { too_long(excess) } else { none }
+  }
 }
 
 fn Timetable.option_cue(self, option: Option) -> Cue {
   match @limit(option.heading) {
     :latest(minute) => Cue { label: "Pick by: ", text: @period.time_at(minute) }
-    :over(excess) => Cue { label: "Too long: ", text: "{excess} min over at best" }
+    :over(excess) => too_long(excess)
   }
+}
+
+fn too_long(excess: Int) -> Cue {
+  Cue { label: "Too long: ", text: "{excess} min over at best" }
 }
 
 fn cue_rows(cue: Cue?, width: Int) -> List<Text> {

@@ -184,6 +184,12 @@ test "a card that's taller than a page isn't parted from its time" {
   expect pages.any(page => page.contains("[ ] First") and page.contains("End by:  minute 45"))
 }
 
+test "nor is an optional one that's too long" {
+  tall = "card: Extra\nminutes: 45\noptional: yes\n" + "note: .\n".repeat(60)
+  expect plan_for(start_with_notes(each(40..52)) + tall)
+    .contains(". 45 min\n    Too long: 1 min over at best\n")
+}
+
 test "nor is a title that's taller than a page" {
   tall = "card: {"word ".repeat(13 * 60)}last\nminutes: 1"
   plan = plan_for(start_with_notes(each(38..50)) + tall)

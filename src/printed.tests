@@ -16,6 +16,7 @@ const item_starts: List<Text> = [
   "Prior",
   "[ ] ",
   "    End by:",
+  "    Too long:",
   "    Needs:",
   "    Teaches:",
   "    Note:",
@@ -137,6 +138,10 @@ fn card_texts(card: Card, bell: Bell?) -> List<Text> {
   mark = if card.is_optional { "(optional) " } else { "" }
   var texts: List<Text> = ["[ ] {card.heading.title} {mark}.. {card.minutes} min"]
   if bell?.latest(card.heading) is some(time) { texts.push("End by: {time}") }
+  if card.is_optional and bell?.excess(card.heading) is some(excess) and excess > 0 {
+    texts.push("Too long: {excess} min over at best")
+  }
+
   if not card.needs.is_empty() { texts.push("Needs: {card.needs.join(", ")}") }
   if not card.teaches.is_empty() { texts.push("Teaches: {card.teaches.join(", ")}") }
   texts + card.notes.map(note => "Note: {note}")

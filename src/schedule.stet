@@ -1,6 +1,6 @@
 // Fits a lesson into its period. It never lists the paths, since only the quickest ones matter.
 import ./lesson { Heading, Option, Pick, Step }
-import ./paths { Route, is_path }
+import ./paths { Route, is_path, required }
 import ./period { Length }
 import ./timing { is_shortest, minutes_on }
 
@@ -38,7 +38,8 @@ pub type Limit =
 pub data Deadline { heading: Heading, limit: Limit }
 
 // The end of a card, or the picking of an option. The paths through it are those through `done` and
-// then `ahead`, where each choice that it's inside is replaced by the option that holds it.
+// then `ahead`, where each choice that it's inside is replaced by the option that holds it. A path
+// through an optional card is one that does it.
 spec data Point { heading: Heading, done: List<Step>, ahead: List<Step> }
 
 // Lists the points among some steps, which come between `done` and `ahead`.
@@ -46,7 +47,7 @@ spec fn points(done: [Step], steps: [Step], ahead: [Step]) -> [Point] {
   last = steps.last() else return []
   earlier = steps[..steps.size - 1]
   points(done, earlier, [last] + ahead) + match last {
-    :card(card) => [Point { heading: card.heading, done: done + steps, ahead }]
+    :card(card) => [Point { heading: card.heading, done: done + earlier + [required(card)], ahead }]
     :choice(choice) => option_points(done + earlier, choice.options, ahead)
   }
 }
@@ -135,7 +136,11 @@ fn Schedule.add_steps(edit self, steps: [Step], start: Window, done: Others, ahe
     proof timing.shortest_adds(before, window.earliest, [step], minutes)
     proof timing.shortest_subtracts([step], minutes, rest, @period - window.latest)
     match step {
-      :card(card) => @add(card.heading, after, proof_only(before + [step]), proof_only(rest))
+      :card(card) => {
+        // A class that ends a card has spent its minutes, even if the quickest path skips it.
+        end = Window { earliest: window.earliest + card.minutes, latest: after.latest }
+        @add(card.heading, end, proof_only(before + [required(card)]), proof_only(rest))
+      }
       :choice(choice) => {
         around = Window { earliest: window.earliest, latest: after.latest }
         @add_options(choice.options, around, proof_only(before), proof_only(rest))

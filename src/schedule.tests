@@ -39,8 +39,18 @@ test "a limit counts what comes before a choice and after it, however deep it is
   expect limits(file, 21)[2..4] == [("Long", :latest(2)), ("Graph", :latest(12))]
 }
 
-test "the limits are those that trying every path finds" (seed: u64, room: u8) {
-  steps = drawn.draw_walkable(seed).lesson.steps
+test "an optional card's limit counts its own minutes, and no other optional card's" {
+  file = "card: Extra\nminutes: 6\noptional: yes\n".repeat(2) + "card: Quiz\nminutes: 4"
+  expect limits(file, 10) == [("Extra", :latest(6)), ("Extra", :latest(6)), ("Quiz", :latest(10))]
+  expect limits(file, 9) == [("Extra", :over(1)), ("Extra", :over(1)), ("Quiz", :latest(9))]
+}
+
+test "the limits are those that trying every path finds" (
+  seed: u64,
+  room: u8,
+  marks_optional: Bool,
+) {
+  steps = drawn.draw_walkable(seed, none, marks_optional).lesson.steps
   period = Length { minutes: 1 + Int(room) % 60 }
   trials = model.trials(steps)
   found = deadlines(steps, period)

@@ -61,6 +61,13 @@ wide() {
   }'
 }
 
+# Writes optional cards of 1 minute, 2 minutes and so on, each of which teaches "idea".
+extras() {
+  awk -v count="$1" 'BEGIN {
+    for (n = 1; n <= count; n++) print "card: Extra " n "\nminutes: " n "\noptional: yes\nteaches: idea"
+  }'
+}
+
 # Writes a list of many names, and then one whose brackets nest as deep. $2 is their apostrophe.
 long_list() {
   awk -v count="$1" -v mark="$2" 'BEGIN {
@@ -158,6 +165,18 @@ for shape in 'nested 1000' 'nested_early 1000 0' 'nested_early 1000 1'; do
   expect_exit 1 --period 1
   expect_count err 1000 'pick "Deeper"'
 done
+
+extras 20000 > lesson
+expect_exit 0 --period 45
+expect_count out 1 '^Shortest running time: 0 min$'
+expect_count out 1 '^Longest running time:  200010000 min$'
+expect_count out 45 'End by:  minute 45'
+expect_count out 19955 'Too long:'
+
+printf 'card: Quiz\nminutes: 46\nneeds: idea\n' >> lesson
+expect_exit 1 --period 45
+expect_count err 20000 'Skip the optional card'
+expect_count err 1 'optional cards are left out'
 
 nested 100000 > lesson
 expect_exit 2
