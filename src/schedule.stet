@@ -1,5 +1,5 @@
 // Fits a lesson into its period. It never lists the paths, since only the quickest ones matter.
-import ./lesson { Heading, Option, Pick, Step }
+import ./lesson { Card, Heading, Option, Pick, Step }
 import ./paths { Route, is_path, required }
 import ./period { Length }
 import ./timing { is_shortest, minutes_on }
@@ -23,6 +23,11 @@ pub fn find_overrun(steps: [Step], period: Length) -> Overrun? {
       and is_path(steps, overrun.picks)
       and minutes_on(steps, overrun.picks) == overrun.shortest
       and not fits(steps, overrun.shortest - 1)
+  }
+
+  // That path does no optional card.
+  claim if result is some(overrun) {
+    every pick in overrun.picks { pick is not :do(_) }
   }
 
   shortest = timing.of_steps(steps).shortest
@@ -139,6 +144,8 @@ fn Schedule.add_steps(edit self, steps: [Step], start: Window, done: Others, ahe
       :card(card) => {
         // A class that ends a card has spent its minutes, even if the quickest path skips it.
         end = Window { earliest: window.earliest + card.minutes, latest: after.latest }
+        proof timing.one_card(Card { ..card, is_optional: false })
+        proof timing.shortest_adds(before, window.earliest, [required(card)], card.minutes)
         @add(card.heading, end, proof_only(before + [required(card)]), proof_only(rest))
       }
       :choice(choice) => {

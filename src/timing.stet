@@ -90,6 +90,7 @@ spec fn is_quickest(steps: [Step], picks: [Pick]) -> Bool {
 // It skips every optional card, even one of no minutes. Where options tie, it takes the first.
 pub fn quickest_picks(steps: [Step]) -> List<Pick> {
   claim is_quickest(steps, result)
+  claim every pick in result { pick is not :do(_) }
 
   var picks = List<Pick>()
   for at, step in steps {
@@ -101,6 +102,7 @@ pub fn quickest_picks(steps: [Step]) -> List<Pick> {
       :choice(choice) => quickest_picks_at(choice)
     }
 
+    proof if step is :card(card) { one_card(card) }
     proof quickest_adds(steps[..at], picks, [step], more)
     picks.append(more)
   }
@@ -110,6 +112,7 @@ pub fn quickest_picks(steps: [Step]) -> List<Pick> {
 
 fn quickest_picks_at(choice: Choice) -> List<Pick> {
   claim is_quickest([:choice(choice)], result)
+  claim every pick in result { pick is not :do(_) }
 
   times = choice.options.map(option => of_steps(option.steps).shortest)
   index = times.find_min_by(time => time) else panic("a choice has options")

@@ -45,7 +45,11 @@ spec fn Parser.is_orderly(self) -> Bool {
     and (@has_period_line or @period is none)
     and (@has_steps or (@steps.size == 0 and @choices.size == 0 and @card is none))
     and (@choices.size == 0 or has_room(@choices[..@choices.size - 1]))
-    and if @card is some(card) { not card.is_damaged and has_room(@choices) }
+    and if @card is some(card) {
+      not card.is_damaged
+        and (card.has_optional_line or not card.is_optional)
+        and has_room(@choices)
+    }
 }
 
 // Part of a line's work has left the parser with this meaning, or else has found a mistake.

@@ -12,11 +12,18 @@ pub proof fn no_steps() {
   path_takes([], [])
 }
 
-proof fn one_card(card: Card) {
-  claim some_path_takes([:card(card)], card.minutes)
-  claim all_paths_take([:card(card)], card.minutes, card.minutes)
+pub proof fn one_card(card: Card) {
+  spec least = if card.is_optional { 0 } else { Int(card.minutes) }
+  claim is_exact(RunningTime { shortest: least, longest: card.minutes }, [:card(card)])
 
-  path_takes([:card(card)], [])
+  if card.is_optional {
+    paths.picked(:card(card), [:do(card.heading)])
+    path_takes([:card(card)], [:do(card.heading)])
+    paths.picked(:card(card), [:skip(card.heading)])
+    path_takes([:card(card)], [:skip(card.heading)])
+  } else {
+    path_takes([:card(card)], [])
+  }
 }
 
 proof fn times_add(first: [Step], first_minutes: Int, rest: [Step], rest_minutes: Int) {
