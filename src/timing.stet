@@ -102,7 +102,6 @@ pub fn quickest_picks(steps: [Step]) -> List<Pick> {
       :choice(choice) => quickest_picks_at(choice)
     }
 
-    proof if step is :card(card) { one_card(card) }
     proof quickest_adds(steps[..at], picks, [step], more)
     picks.append(more)
   }

@@ -17,9 +17,7 @@ pub proof fn one_card(card: Card) {
   claim is_exact(RunningTime { shortest: least, longest: card.minutes }, [:card(card)])
 
   if card.is_optional {
-    paths.picked(:card(card), [:do(card.heading)])
     path_takes([:card(card)], [:do(card.heading)])
-    paths.picked(:card(card), [:skip(card.heading)])
     path_takes([:card(card)], [:skip(card.heading)])
   } else {
     path_takes([:card(card)], [])
