@@ -38,8 +38,9 @@ font. It shows the shortest and longest running times of the lesson and of each 
 | `lesson: TITLE` | The plan's title. It's optional, and goes before the first card or choice. |
 | `prior: A, B` | What students already know. It also goes before the first card or choice. |
 | `period: N` | The class period, in whole minutes from 1 to 1440. It's optional, and goes before the first card or choice, at most once. |
-| `card: TITLE` | Starts a card, to which the next four belong. |
+| `card: TITLE` | Starts a card, to which the next five belong. |
 | `minutes: N` | The card's length, as a whole number. Each card has exactly one. |
+| `optional: yes` | The teacher may skip the card. The value is `yes` or `no`, and `no` is the same as no such line. A card has at most one. |
 | `needs: A, B` | What students must know when the card starts. |
 | `teaches: A, B` | What they know once it's over. |
 | `note: TEXT` | Anything else to print on the card. |
@@ -49,7 +50,18 @@ font. It shows the shortest and longest running times of the lesson and of each 
 
 Indentation is only for the reader. Blank lines, and lines that start with `#`, are ignored. `prior`,
 `needs`, `teaches` and `note` may be repeated. Capitals matter in a concept's name, but not in a
-keyword.
+keyword, or in `yes` and `no`.
+
+### Optional cards
+
+The teacher decides on each optional card when the class reaches it, so a path either does it or skips it.
+
+    [ ] Pizza clip (optional) ........................................ 4 min
+
+The shortest time of the lesson, and of each choice and option, leaves these cards out, and the longest
+counts them. **No later card can count on what an optional card teaches,** not even another optional one.
+Its own needs have to be met like any card's. If one extra builds on another, put both in one option of
+a choice.
 
 ### Lists of concepts
 
@@ -86,7 +98,7 @@ A path fits if its minutes are at most the period's. With a period, the plan has
 |-|-|-|
 | `Class period:` | Under the longest running time | The period's length, and with `--start` when it begins and ends. |
 | `Pick by:` | Under an option that's on some path that fits | The latest time to pick it and still finish, by the quickest picks from then on. That includes whatever follows its choice. |
-| `Too long:` | Under any other option | How far the quickest whole path through it runs over. The option and its cards are still printed. |
+| `Too long:` | Under any other option, and under an optional card that no path that fits can do | How far the quickest whole path through it runs over. The option and its cards, or the card, are still printed. |
 | `End by:` | Under a card that's on some path that fits | The latest time at which it can end and still let the class finish. |
 
     +-( ) Option 1B: Demonstration ................................... 8 min
@@ -97,7 +109,8 @@ A path fits if its minutes are at most the period's. With a period, the plan has
     |       Needs:   mass, volume
 
 Times count from minute 0. With `--start` they're clock times such as `9:18`, and `0:00` follows `23:59`.
-The shortest and longest running times still cover every path.
+Each of these rows assumes that the other optional cards are skipped. The shortest and longest running
+times still cover every path.
 
 ## When a lesson is rejected
 
@@ -111,8 +124,13 @@ and no plan:
 
     No plan was printed: the lesson has 1 gap.
 
-There's no plan either if no path fits the period. The message lists the picks of a quickest path, and
-takes the first option where several tie. With `--period 24`, the example gets this:
+If there are optional cards on the way, the list says to skip each, as in
+`2. Skip the optional card "Pizza clip" (line 7).` If the gap's own card is optional, it ends by saying
+to do that one.
+
+There's no plan either if no path fits the period, even with every optional card skipped. The message
+lists the options of a quickest path, and takes the first where several tie. If that path skips a card,
+it says that optional cards are left out. With `--period 24`, the example gets this:
 
     examples/density.lesson: the lesson takes at least 25 min, but the period is 24 min
       These choices make a quickest path:
@@ -132,15 +150,15 @@ Proved, for every input:
 
 | What's proved | Where the proof stops |
 |-|-|
-| If a file is accepted, every line was understood, and the lesson holds just what the lines say: each card, choice and option in its place and with its line number, and each card's minutes, needs, taught concepts and notes. Only blank lines and comments are skipped. No card has two lengths, there's at most one `period:`, whose number is the lesson's period, and no `prior:` or `period:` comes after a card or a choice (src/parser.stet, src/meaning.stet). | It takes as given how one line is tidied and split into a keyword and a value. It doesn't say that a correct file is accepted. |
+| If a file is accepted, every line was understood, and the lesson holds just what the lines say: each card, choice and option in its place and with its line number, and each card's minutes, needs, taught concepts and notes, and whether it's optional. Each `optional:` says yes or no. Only blank lines and comments are skipped. No card has two lengths, there's at most one `period:`, whose number is the lesson's period, and no `prior:` or `period:` comes after a card or a choice (src/parser.stet, src/meaning.stet). | It takes as given how one line is tidied and split into a keyword and a value. It doesn't say that a correct file is accepted, or that a second `optional:` is refused after a `no`. |
 | If a file is accepted, none of its lists of concepts has a `#` that the rule above refuses, a bracket left open, or a comma between two digits outside brackets. Each is split at just the commas outside brackets, so a name is never cut inside them or joined to the next, and a list with no bracket is split at every comma (src/syntax.stet, src/proofs/syntax.stet). | It takes as given how the list is tidied and made plain. It doesn't say that a correct list is accepted, or that `--prior` is read in the same way. |
-| A plan is printed only if, whichever options are picked, each concept that a card needs is prior knowledge or was taught by an earlier card on that path (src/gaps.stet, src/main.stet). | It takes as given the bytes that were read, and which concepts `--prior` gives. |
-| The check finds every gap, and only real ones. A gap's choices lead from the start of the lesson to its card, and nothing on the way teaches the concept. The check never loops forever (src/gaps.stet). | It doesn't say that each gap is listed just once, or in what order. |
+| A plan is printed only if, whichever options are picked and whichever optional cards are done or skipped, each concept that a card needs is prior knowledge or was taught by an earlier card on that path (src/gaps.stet, src/main.stet). | It takes as given the bytes that were read, and which concepts `--prior` gives. |
+| The check finds every gap, and only real ones. A gap's choices, which include what to do at each optional card, lead from the start of the lesson to its card, and nothing on the way teaches the concept. The check never loops forever (src/gaps.stet). | It doesn't say that each gap is listed just once, or in what order. |
 | A parsed lesson is checked, unless there's a `--start` and no period. If it has no gap, and either has no period or fits it, its plan is written, with exit code 0, or 3 if the write fails. Otherwise a message is printed for each gap, and one if it doesn't fit, with exit code 1. A file that the parser refuses gives exit code 2. Once the command line is accepted, the code is 0 only if the plan was written (src/main.stet). | It doesn't cover the words of the messages or their order, or that a `--start` with no period is always refused. |
-| The period is the last `--period`, or else the file's, and is digits that make 1 to 1440. A checked lesson is refused for its length exactly when no path fits that period. The picks that are worked out for it are a whole path that takes the time given, and no path is quicker (src/period.stet, src/schedule.stet, src/main.stet). | It doesn't say that the first of a tie is taken, or cover putting the picks and the numbers in the message. |
-| A latest time is worked out for each card and option that's on some path that fits, and for no other. From that time some way through the rest finishes within the period, and from a minute later none does. For any other, the excess is just that of the quickest whole path through it (src/schedule.stet). | It doesn't cover putting these on the page under the right card or heading, or reading `--start` and turning minutes into clock times. |
+| The period is the last `--period`, or else the file's, and is digits that make 1 to 1440. A checked lesson is refused for its length exactly when no path fits that period. The picks that are worked out for it are a whole path that takes the time given and does no optional card, and no path is quicker (src/period.stet, src/schedule.stet, src/main.stet). | It doesn't say that the first of a tie is taken, or cover putting the picks and the numbers in the message, or saying there that optional cards are left out. |
+| A latest time is worked out for each card and option that's on some path that fits, and for no other. From that time some way through the rest finishes within the period, and from a minute later none does. For any other, the excess is just that of the quickest whole path through it. An optional card is only on the paths that do it (src/schedule.stet). | It doesn't cover putting these on the page under the right card or heading, or reading `--start` and turning minutes into clock times. |
 | The cards that are looked up for a hint are all those that teach the concept, and no others (src/report.stet). | It doesn't cover putting them in the sentence. |
-| No path is quicker than the shortest time that's worked out, or slower than the longest, and some path takes each (src/timing.stet). | It doesn't cover putting the times on the page. |
+| Whichever optional cards it does or skips, no path is quicker than the shortest time that's worked out, or slower than the longest, and some path takes each (src/timing.stet). | It doesn't cover putting the times on the page. |
 | Every card, choice and option is drawn, in order, and breaking the plan into pages loses none of the rows (src/plan.stet, src/paper.stet). | It doesn't cover the drawing itself: what a card's or a heading's rows say, their numbers, their indent, or even that there are any. It doesn't rule out extra rows. |
 
 The proofs are about runs that finish. They don't rule out running out of memory or stack, or a total
@@ -151,12 +169,14 @@ What's in the right-hand column is only tested, and so are these:
 - Wrapping, the size of a page, and where pages break.
 - Speed. The check doesn't list the paths, so 100 choices take a few milliseconds. test/large.sh tries
   20,000 in a row, 1,000 inside one another, and one with 20,000 options, and a list of 100,000
-  names. It tries those choices with a period too. Each gap takes one more pass over the lesson, so
-  20,000 gaps among as many cards take a few seconds.
+  names. It tries those choices with a period too, and 20,000 optional cards. Each gap takes one more
+  pass over the lesson, so 20,000 gaps among as many cards take a few seconds. It also lists every
+  choice and optional card on its way, so 2,000 gaps among as many of those make 100 MB of messages.
 
 Besides their examples, the tests draw random lessons and type each one out, without the parser's help
 (src/drawn.tests). They run the command on that text, and compare the whole plan or rejection with what
 walking every path gives: its titles, concepts, notes, times, lines, picks and hints (src/printed.tests).
-They do so with periods and starts too, most often a period that some path just fits or just misses.
+They do so with optional cards, periods and starts too, most often a period that some path just fits or
+just misses.
 They also build lists of plain and pasted characters, and compare how each is read under `prior:`,
 `needs:`, `teaches:` and `--prior` with a model of the rules above (src/lists.tests).
