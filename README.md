@@ -61,7 +61,7 @@ The teacher decides on each optional card when the class reaches it, so a path e
 The shortest time of the lesson, and of each choice and option, leaves these cards out, and the longest
 counts them. **No later card can count on what an optional card teaches,** not even another optional one.
 Its own needs have to be met like any card's. If one extra builds on another, put both in one option of
-a choice.
+a choice, and don't mark the first as optional.
 
 ### Lists of concepts
 
@@ -146,25 +146,33 @@ unreadable file or a wrong command line, and 3 if the plan couldn't be written.
 
 ## What's proved, and what's tested
 
+A path is a pick at each choice, and a decision to do or skip each optional card. **The proofs cover
+what's worked out about the paths, but not how it's put into words.** So the times, marks and choices
+that you read in a plan or a rejection are only tested to be the ones that were worked out.
+
 Proved, for every input:
 
-| What's proved | Where the proof stops |
+| What's proved | What's only tested |
 |-|-|
-| If a file is accepted, every line was understood, and the lesson holds just what the lines say: each card, choice and option in its place and with its line number, and each card's minutes, needs, taught concepts and notes, and whether it's optional. Each `optional:` says yes or no. Only blank lines and comments are skipped. No card has two lengths, there's at most one `period:`, whose number is the lesson's period, and no `prior:` or `period:` comes after a card or a choice (src/parser.stet, src/meaning.stet). | It takes as given how one line is tidied and split into a keyword and a value. It doesn't say that a correct file is accepted, or that a second `optional:` is refused after a `no`. |
-| If a file is accepted, none of its lists of concepts has a `#` that the rule above refuses, a bracket left open, or a comma between two digits outside brackets. Each is split at just the commas outside brackets, so a name is never cut inside them or joined to the next, and a list with no bracket is split at every comma (src/syntax.stet, src/proofs/syntax.stet). | It takes as given how the list is tidied and made plain. It doesn't say that a correct list is accepted, or that `--prior` is read in the same way. |
-| A plan is printed only if, whichever options are picked and whichever optional cards are done or skipped, each concept that a card needs is prior knowledge or was taught by an earlier card on that path (src/gaps.stet, src/main.stet). | It takes as given the bytes that were read, and which concepts `--prior` gives. |
-| The check finds every gap, and only real ones. A gap's choices, which include what to do at each optional card, lead from the start of the lesson to its card, and nothing on the way teaches the concept. The check never loops forever (src/gaps.stet). | It doesn't say that each gap is listed just once, or in what order. |
-| A parsed lesson is checked, unless there's a `--start` and no period. If it has no gap, and either has no period or fits it, its plan is written, with exit code 0, or 3 if the write fails. Otherwise a message is printed for each gap, and one if it doesn't fit, with exit code 1. A file that the parser refuses gives exit code 2. Once the command line is accepted, the code is 0 only if the plan was written (src/main.stet). | It doesn't cover the words of the messages or their order, or that a `--start` with no period is always refused. |
-| The period is the last `--period`, or else the file's, and is digits that make 1 to 1440. A checked lesson is refused for its length exactly when no path fits that period. The picks that are worked out for it are a whole path that takes the time given and does no optional card, and no path is quicker (src/period.stet, src/schedule.stet, src/main.stet). | It doesn't say that the first of a tie is taken, or cover putting the picks and the numbers in the message, or saying there that optional cards are left out. |
-| A latest time is worked out for each card and option that's on some path that fits, and for no other. From that time some way through the rest finishes within the period, and from a minute later none does. For any other, the excess is just that of the quickest whole path through it. An optional card is only on the paths that do it (src/schedule.stet). | It doesn't cover putting these on the page under the right card or heading, or reading `--start` and turning minutes into clock times. |
-| The cards that are looked up for a hint are all those that teach the concept, and no others (src/report.stet). | It doesn't cover putting them in the sentence. |
-| Whichever optional cards it does or skips, no path is quicker than the shortest time that's worked out, or slower than the longest, and some path takes each (src/timing.stet). | It doesn't cover putting the times on the page. |
-| Every card, choice and option is drawn, in order, and breaking the plan into pages loses none of the rows (src/plan.stet, src/paper.stet). | It doesn't cover the drawing itself: what a card's or a heading's rows say, their numbers, their indent, or even that there are any. It doesn't rule out extra rows. |
+| A plan is printed only if, on every path, each concept that a card needs is prior knowledge or was taught by an earlier card (src/gaps.stet, src/main.stet). | Reading the file, and which concepts `--prior` gives. |
+| The check always ends, and finds every gap and only real ones. The choices that it finds for a gap lead to its card, and nothing on the way teaches the concept (src/gaps.stet). | That each gap is listed just once, in the file's order. |
+| The cards found for a gap's hint are all those that teach the concept, and no others (src/report.stet). | The "Did you mean" hint. |
+| No path is quicker than the shortest time or slower than the longest, and some path takes each (src/timing.stet). | |
+| The period is the last `--period`, or else the file's, and is from 1 to 1440 minutes (src/period.stet, src/main.stet). | Reading `--start`, and always refusing one that has no period. |
+| A lesson is refused for its length exactly when no path fits the period. The path found for the message is a quickest one, takes the time given, and does no optional card (src/schedule.stet, src/main.stet). | That it takes the first of options that tie. |
+| Each card or option that's on a path that fits gets a latest time. From that time you can still finish within the period, and from a minute later you can't. Any other gets the minutes by which the quickest path through it runs over. A path through an optional card is one that does it (src/schedule.stet). | That the plan asks for these with the right period, and turns them into the right clock times. |
+| If a file is accepted, only its blank lines and comments were skipped. The lesson has just the cards, choices and options that it gives, in order, with their lines, minutes, concepts and notes, and whether each card is optional (src/parser.stet, src/meaning.stet). | How a line is tidied and split into a keyword and a value, and that a correct file is accepted. |
+| A file is refused if it has two `minutes:` on a card, two `period:` lines, a `prior:` or `period:` after a card or a choice, or an `optional:` that isn't yes or no or that follows a yes on the same card (src/meaning.stet). | Refusing a second `optional:` after a no. |
+| A file's lists are split at just the commas outside brackets. A list is refused if it breaks the rule about `#`, leaves a bracket open, or has a comma outside brackets between two digits from 0 to 9 (src/syntax.stet). | Making pasted text plain, that a correct list is accepted, and that `--prior` is read in the same way. |
+| Laying out the plan passes over no card, choice or option, and keeps their order. Breaking it into pages loses no row (src/plan.stet, src/paper.stet). | That each of them gets any rows, and that nothing extra is printed. |
+| Once the file and the command line are accepted, a lesson that has no gap and fits any period gets its plan, with exit code 0, or 3 if it can't be written. Any other gets a message for each gap and one if it doesn't fit, with code 1. Syntax errors give code 2. Apart from `--help`, code 0 means that the plan was written (src/main.stet). | The order of the messages, and that an unreadable file or a wrong command line gives code 2 and not 1 or 3. |
+
+A comma between the digits of another script, as in `१,०००`, isn't noticed, and ends a name.
 
 The proofs are about runs that finish. They don't rule out running out of memory or stack, or a total
 of minutes that overflows 64 bits. Overflow is checked at run time, and stops the program.
 
-What's in the right-hand column is only tested, and so are these:
+These are only tested too:
 - The words and lines of syntax errors, and how many are reported in one run.
 - Wrapping, the size of a page, and where pages break.
 - Speed. The check doesn't list the paths, so 100 choices take a few milliseconds. test/large.sh tries
