@@ -256,6 +256,33 @@ test "a remark after a list doesn't become prior knowledge" with scenarios {
   })
 }
 
+test "two lines that are run together don't teach what the second one needs" with scenarios {
+  lesson = """
+    card: Boats
+      minutes: 10
+      teaches: buoyancy, needs: mass, density
+    card: Sink or float
+      minutes: 15
+      needs: density
+    """
+  with_lesson(lesson, () => {
+    stderr = """
+      in:3: "needs:" needs a line of its own; a list of concepts can't have it
+      No plan was printed: the lesson has 1 syntax error.
+
+      """
+    expect run_command("in") == CommandResult { exit_code: 2, stderr }
+  })
+}
+
+test "a pasted keyword is refused in --prior too" with scenarios {
+  with_lesson("card: Sink or float\n  minutes: 15\n  needs: density\n", () => {
+    advice = `"teaches:" needs a line of its own; a list of concepts can't have it`
+    expect run_command("in --prior 'mass Tea\u{ad}ches : volume, density'")
+      == CommandResult { exit_code: 2, stderr: "lessonplan: --prior: {advice} (see --help)\n" }
+  })
+}
+
 test "pieces of names in brackets don't meet a need" with scenarios {
   lesson = """
     card: Methods
