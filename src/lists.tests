@@ -10,6 +10,8 @@ pub table Piece | pasted: Str | plain: Str {
   no_break      | "\u{a0}"    | " "
   comma         | ","         | ","
   hash          | "#"         | "#"
+  keyword       | "Note"      | "Note"
+  colon         | ":"         | ":"
   open          | "("         | "("
   close         | "]"         | "]"
   apostrophe    | "'"         | "'"
@@ -29,6 +31,10 @@ pub fn meaning(pieces: [Piece]) -> Reading {
   list = words.replace("e\u{301}", "\u{e9}")
   if " {list}".replace("#1", "1").replace(",", " ").contains(" #") {
     return :refused("a comment needs a line of its own")
+  }
+
+  if " {list}".replace(" :", ":").replace(",", " ").contains(" Note:") {
+    return :refused(`"note:" needs a line of its own`)
   }
 
   var names = List<Text>(), name = "", open = 0

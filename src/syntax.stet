@@ -149,6 +149,22 @@ spec fn has_no_remark(list: [u8]) -> Bool {
   }
 }
 
+// The text's last word is a keyword other than `end`, in any capitals.
+spec fn ends_in_keyword(text: [u8]) -> Bool {
+  any start in 0..=text.size {
+    (start == 0 or text[start - 1] == ' ' or text[start - 1] == ',') and any keyword: Keyword {
+      keyword is not :end and text[start..].equals_no_case_ascii(keyword.name)
+    }
+  }
+}
+
+// No other line has been run into the list, as in "buoyancy, needs: mass".
+spec fn has_no_keyword(list: [u8]) -> Bool {
+  every at in 0..list.size {
+    not (list[at] == ':' and ends_in_keyword(list[..at].trim_end()))
+  }
+}
+
 // Splitting the list into names cuts no number in two.
 spec fn keeps_numbers_whole(list: [u8]) -> Bool {
   every at in 1..list.size - 1 {
@@ -223,6 +239,9 @@ pub fn add_concepts(edit concepts: Set<Concept>, value: Str) {
 
   // Otherwise the words of a remark would become concepts.
   proved require has_no_remark(value)
+
+  // Otherwise what a card needs could become what it teaches.
+  proved require has_no_keyword(value)
 
   // Otherwise the names after a stray bracket would be joined into one.
   proved require open_brackets(value) == 0
