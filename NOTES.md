@@ -1,9 +1,9 @@
 # Notes
 
 ## Open questions
-- The ticket for optional cards doesn't say whether a later card may count on what one teaches. By
-  rule 1 it may not, since I might skip the card. So that's a gap, even if the later card is optional
-  too. Two extras of which one builds on the other still need a choice around them. Is that wanted?
+- Brackets "make no difference" to a keyword in a list. I take that to mean that they don't shelter
+  one, so `(mass, needs: volume)` is refused. But in `buoyancy (needs: mass)` the keyword follows
+  neither a space nor a comma, so that's one name, and needs nothing. Should it be refused too?
 
 ## Rules that must always hold
 A path is a pick at each choice that I reach, and a decision to do or skip each optional card.
@@ -29,7 +29,9 @@ A path is a pick at each choice that I reach, and a decision to do or skip each 
 11. An option or an optional card is marked too long, or a lesson is refused for its length, exactly
     when no path through it fits. A path through an optional card is one that does it.
 12. A lesson with no optional card gets the plan or the gaps that it got before cards could be
-    optional. `optional: no` is the same as having no such line.
+    optional, unless a rule below refuses it. `optional: no` is the same as having no such line.
+13. No list that's accepted has a keyword other than `end` that comes first or right after a space or a
+    comma, and is followed by a colon.
 
 ## Other rules
 - A card can't meet its own need: a need is what students know when the card starts.
@@ -46,7 +48,8 @@ A path is a pick at each choice that I reach, and a decision to do or skip each 
   of 0 minutes. It doesn't name them.
 - Capitals matter in a name, so `CO` and `Co` are two concepts. Runs of spaces, and whether an accent
   was typed as one character or two, don't. A blank or repeated name in a list is dropped.
-- A list with several faults gets one error, and a remark is reported ahead of the others.
+- A list with several faults gets one error. A remark is reported ahead of the others, and then the
+  first keyword.
 - A file has to be UTF-8, with LF or CR LF line ends. Control characters other than tabs, and marks
   that change the direction of text, are syntax errors, even in a comment.
 - A card takes from 0 to 4,294,967,295 minutes.

@@ -27,6 +27,7 @@ pub type LineError =
   | unknown_keyword(Text)
   | no_keyword
   | remark_in_list
+  | keyword_in_list(Keyword)
   | comma_in_number
   | unclosed_bracket
 
@@ -38,6 +39,8 @@ pub fn LineError.message(self) -> Text {
     :unknown_keyword(word) => "\"{word}\" isn't a keyword; use one of {keywords}"
     :no_keyword => "expected a keyword and a colon, as in \"card: Warm-up\""
     :remark_in_list => "a comment needs a line of its own; a list of concepts can't have one"
+    :keyword_in_list(keyword) =>
+      "\"{keyword.name}:\" needs a line of its own; a list of concepts can't have it"
     :comma_in_number =>
       "a name can't have a comma; write 1000 for 1,000, or put a space between two names"
     :unclosed_bracket => "a bracket isn't closed; close it before the end of this list of concepts"
@@ -79,6 +82,7 @@ pub fn read_list(typed: Str) -> Text {
 
   // A remark may hold anything, so it's reported ahead of what's in it.
   check_remarks(list)
+  check_keywords(list)
   check_separators(list)
   list
 }
@@ -172,14 +176,38 @@ spec fn keeps_numbers_whole(list: [u8]) -> Bool {
   }
 }
 
+fn starts_word(list: [u8], at: Int) -> Bool { at == 0 or list.get(at - 1) is some(' ' | ',') }
+
 fn check_remarks(list: [u8]) {
   claim succeeds == has_no_remark(list)
 
   for at, byte in list {
     if byte != '#' { continue }
-    starts_word = at == 0 or list[at - 1] is ' ' | ','
-    if starts_word and not has_digit_at(list, at + 1) { fail LineError.remark_in_list }
+    if starts_word(list, at) and not has_digit_at(list, at + 1) { fail LineError.remark_in_list }
   }
+}
+
+fn check_keywords(list: [u8]) {
+  claim succeeds == has_no_keyword(list)
+
+  for at, byte in list {
+    if byte == ':' and last_keyword(list[..at].trim_end()) is some(keyword) {
+      fail LineError.keyword_in_list(keyword)
+    }
+  }
+}
+
+// `end` is written without a colon, so "front end: gears" is a name.
+fn last_keyword(text: [u8]) -> Keyword? {
+  claim (result is not none) == ends_in_keyword(text)
+
+  for keyword in Keyword.all {
+    start = text.size - keyword.name.size
+    if keyword is :end or not starts_word(text, start) { continue }
+    if text[start..].equals_no_case_ascii(keyword.name) { return keyword }
+  }
+
+  none
 }
 
 // Any closing bracket closes the innermost one, as in "[0, 1)". With none open, it's ordinary text.

@@ -79,6 +79,31 @@ test "any other # is part of a name, a title or a note" {
   expect read_entry("{each("lesson", "card", "note", "choice", "option")}: a # b")?.value == "a # b"
 }
 
+test "each keyword but end is refused with its colon in a list, however it's typed" {
+  for keyword in Keyword.all {
+    for before in ["", "mass ", "mass,", "mass\u{a0}\u{200b}", "f(a, ", "1,000 "] {
+      for after in [":", " \t: x", " \u{ad} :x)"] {
+        for word in ["{keyword.name}", keyword.name.upper_ascii()] {
+          line = "teaches: {before}{word}{after}"
+          if keyword is not :end {
+            expect read_entry(line) fails LineError.keyword_in_list(keyword)
+          }
+        }
+      }
+    }
+  }
+
+  expect read_entry("prior: mass, needs: volume # soon") fails :remark_in_list
+}
+
+test "any other keyword or colon is part of a name, a title or a note" {
+  list = each("basic needs", "footnote: style", "ratio 1:2", "front end: a", "notes: a", ":")
+  expect read_entry("{each("prior", "needs", "teaches")}: {list}")?.value == list
+  expect read_entry("needs: pitch (note: A), needs, :")?.value == "pitch (note: A), needs, :"
+  expect read_entry("{each("lesson", "card", "note", "choice", "option")}: a needs: b")?.value
+    == "a needs: b"
+}
+
 test "a bracket that's still open at the end of a list is refused, and only there" {
   list = each("mass (kg, volume", "[", "\{a, b", "f(g(x), y", "a) b (c", "]0, 1[", "f(1,000")
   expect read_entry("{each("prior", "needs", "teaches")}: {list}") fails :unclosed_bracket
