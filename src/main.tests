@@ -1034,6 +1034,25 @@ test "a wrong or repeated optional: is a syntax error" with scenarios {
   })
 }
 
+test "a title can't pass a card off as optional" with scenarios {
+  lesson = """
+    card: Clip (Optional)
+      minutes: 4
+      teaches: density
+    card: Sink or float
+      minutes: 15
+      needs: density
+    """
+  with_lesson(lesson, () => {
+    stderr = """
+      in:1: a card's title can't end in "(optional)"; remove that, and use "optional: yes"
+      No plan was printed: the lesson has 1 syntax error.
+
+      """
+    expect run_command("in") == CommandResult { exit_code: 2, stderr }
+  })
+}
+
 type Place = prior | needs | teaches | command_line
 
 fn reading(list: Str, place: Place) -> Reading {
