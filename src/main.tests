@@ -1053,6 +1053,41 @@ test "a title can't pass a card off as optional" with scenarios {
   })
 }
 
+// What titles are made of: each piece as it's typed, and as it reads on paper, in lower case.
+table TitlePiece | typed: Str         | seen: Str {
+  word           | "Clip"             | "clip"
+  mark           | "(optional)"       | "(optional)"
+  first_half     | "(Op"              | "(op"
+  second_half    | "TIONAL)"          | "tional)"
+  space          | " "                | " "
+  no_break       | "\u{a0}"           | " "
+  soft_hyphen    | "\u{ad}"           | ""
+  zero_width     | "\u{200b}"         | ""
+  joiners        | "\u{2060}\u{feff}" | ""
+}
+
+test "a card that looks optional on paper can be skipped, whatever its title" (
+  pieces: List<TitlePiece>,
+  is_optional: Bool,
+) with scenarios {
+  title = "A" + pieces.map(piece => piece.typed).join("")
+  has_mark = pieces.map(piece => piece.seen).join("").trim().ends_with("(optional)")
+  lesson = """
+    card: {title}
+      minutes: 4
+      optional: {if is_optional { "yes" } else { "no" }}
+      teaches: density
+    card: B
+      minutes: 15
+      needs: density
+    """
+
+  // Skipping the first card leaves a gap, so there's a plan only if nothing invites that.
+  with_lesson(lesson, () => {
+    expect run_command("in").exit_code == if has_mark { 2 } else if is_optional { 1 } else { 0 }
+  })
+}
+
 type Place = prior | needs | teaches | command_line
 
 fn reading(list: Str, place: Place) -> Reading {
