@@ -32,6 +32,7 @@ A path is a pick at each choice that I reach, and a decision to do or skip each 
     optional, unless a rule below refuses it. `optional: no` is the same as having no such line.
 13. No list that's accepted has a keyword other than `end` that comes first or right after a space or a
     comma, and is followed by a colon.
+14. A card whose printed title ends in `(optional)` really is optional, so skipping it never causes a gap.
 
 ## Other rules
 - A card can't meet its own need: a need is what students know when the card starts.

@@ -48,12 +48,13 @@ pub spec fn with_line(before: Meaning, line: [u8], number: Int) -> Meaning? {
 }
 
 // Accepting this line would lose something that was written, or would let every path count on what
-// seems to be known only in one option or from one card on.
+// seems to be known only in one option, from one card on, or from an optional card.
 spec fn is_misleading(before: Meaning, keyword: syntax.Keyword, value: Str) -> Bool {
   match keyword {
     :prior => before.marks.size > 0
     :period => before.marks.size > 0 or before.period is not none
     :lesson => before.title is not none
+    :card => syntax.visible_text(value).lower_ascii().ends_with("(optional)")
     :minutes => before.marks.last() is some(:card(card)) and card.minutes is not none
     :optional => not (value.lower_ascii() == "yes" or value.lower_ascii() == "no")
       or (before.marks.last() is some(:card(card)) and card.is_optional)

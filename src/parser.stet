@@ -178,6 +178,11 @@ fn Parser.open_card(edit self, title: Str) {
 
   @start_step()
   @card = OpenCard { heading: @heading("card", title) }
+
+  // That's how the plan marks a card that may be skipped.
+  if syntax.visible_text(title).lower_ascii().ends_with("(optional)") {
+    @report(`a card's title can't end in "(optional)"; remove that, and use "optional: yes"`)
+  }
 }
 
 fn Parser.current_card(edit self, keyword: Str) -> edit OpenCard? {

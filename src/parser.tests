@@ -116,6 +116,27 @@ test "a card says yes or no to being optional, at most once" {
   expect mistakes("card: A\noptional: {value}\n{second}") == [wrong, repeated]
 }
 
+test "a card's title can't end in (optional), even if the card is" {
+  title = each("(optional)", "A(OPTIONAL) ", "A (op\u{ad}tional)", "A (optional) \u{200b}")
+  expect mistakes("card: {title}\nminutes: 1\n{each("", "optional: yes", "optional: no")}")
+    == [`1: a card's title can't end in "(optional)"; remove that, and use "optional: yes"`]
+}
+
+test "(optional) may stand anywhere else" {
+  file = """
+    lesson: A (optional)
+    choice: B (optional)
+      option: C (optional)
+        card: {each("The (optional) comma", "D optional", "D [optional]", "D (optional).")}
+          minutes: 1
+          teaches: E (optional)
+          note: F (optional)
+      option: (optional)
+    end
+    """
+  expect optional_flags(file) == [false]
+}
+
 test "a mistyped card's lines aren't reported as repeats" {
   details = "minutes: 1\noptional: yes\n"
   expect mistakes("card: A\n{details}card B\n{details}").map(each => each.cut(':').0.to_int())

@@ -57,6 +57,16 @@ pub fn tidy(bytes: [u8]) -> Text {
   unicode.nfc(unicode.words(text).join(" "))
 }
 
+// What can be seen of a title on paper. A pasted one may hold soft hyphens, joiners and the like.
+pub fn visible_text(title: Str) -> Text {
+  var visible = ""
+  for c in title.chars {
+    if not unicode.is_default_ignorable(c) { visible.push_char(c) }
+  }
+
+  visible.trim()
+}
+
 // Returns none for a blank line or a comment.
 pub fn read_entry(line: [u8]) -> Entry? {
   // No other line is skipped.
