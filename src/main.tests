@@ -1088,6 +1088,30 @@ test "a card that looks optional on paper can be skipped, whatever its title" (
   })
 }
 
+test "option: yes, mistyped for optional: yes, doesn't add a way to fit the period" with scenarios {
+  lesson = """
+    choice: How to explore
+      option: Lab
+        card: Blocks
+          minutes: 50
+        card: Clip
+          minutes: 4
+          option: yes
+      option: Demonstration
+        card: Soda cans
+          minutes: 48
+    end
+    """
+  with_lesson(lesson, () => {
+    stderr = """
+      in:7: did you mean "optional: yes"? If this is an option, don't indent it under the card
+      No plan was printed: the lesson has 1 syntax error.
+
+      """
+    expect run_command("in --period 45") == CommandResult { exit_code: 2, stderr }
+  })
+}
+
 type Place = prior | needs | teaches | command_line
 
 fn reading(list: Str, place: Place) -> Reading {
