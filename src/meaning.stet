@@ -18,8 +18,10 @@ pub spec fn of_lesson(lesson: Lesson) -> Meaning {
 // Returns none if one of the lines can't be understood.
 pub spec fn of_lines(lines: [[u8]], prior: [[u8]]) -> Meaning? {
   last = lines.last() else return Meaning { title: none, prior, period: none, marks: [] }
-  before = try of_lines(lines[..lines.size - 1], prior)
-  with_line(before, last.strip_suffix("\r") else last, lines.size)
+  (earlier, line) = (lines[..lines.size - 1], last.strip_suffix("\r") else last)
+  before = try of_lines(earlier, prior)
+  if is_mistyped_optional(line, card_indent(earlier)) { return none }
+  with_line(before, line, lines.size)
 }
 
 pub spec fn with_line(before: Meaning, line: [u8], number: Int) -> Meaning? {
@@ -61,6 +63,34 @@ spec fn is_misleading(before: Meaning, keyword: syntax.Keyword, value: Str) -> B
     :end => value.size > 0
     else => false
   }
+}
+
+// As an option, this line would give the lesson a path that its writer never meant.
+pub spec fn is_mistyped_optional(line: [u8], card: [u8]?) -> Bool {
+  some(Entry { keyword: :option, value }) = entry_on(line) else return false
+  outer = card else return false
+  (value.lower_ascii() == "yes" or value.lower_ascii() == "no")
+    and (line.starts_with(outer + " ") or line.starts_with(outer + "\t"))
+}
+
+// The spaces and tabs before the `card:` of the card that these lines leave open, if there is one.
+pub spec fn card_indent(lines: [[u8]]) -> [u8]? {
+  last = try lines.last()
+  card_indent_after(card_indent(lines[..lines.size - 1]), last.strip_suffix("\r") else last)
+}
+
+pub spec fn card_indent_after(before: [u8]?, line: [u8]) -> [u8]? {
+  entry = entry_on(line) else return before
+  match entry.keyword {
+    :card => line[..line.find_where(byte => byte != ' ' and byte != '\t') else line.size]
+    :choice | :option | :end => none
+    else => before
+  }
+}
+
+spec fn entry_on(line: [u8]) -> Entry? {
+  if line.size > 1 << 48 { return none }  // No real line is that long.
+  syntax.read_entry(line) catch _ { none }
 }
 
 pub spec fn with_mark(before: Meaning, mark: Mark) -> Meaning {
