@@ -41,6 +41,8 @@ A path is a pick at each choice that I reach, and a decision to do or skip each 
   `optional:`, waits for the next run.
 - One mistyped line may bring further errors. `choice A` with no colon also gets errors for its
   options and its `end`, which go away when it's mended.
+- An `option: yes` or `option: no` under a card gets the suggestion of `optional:` even outside a choice.
+  It brings no further errors, for the card's later lines or for the choice's number of options.
 - A gap is reported once for each card and concept, in the file's order, with one way to expose it.
   Its hint names every card that teaches the concept, in the file's order.
 - A gap's choices skip every optional card on the way, each on a numbered row. If the gap's own card

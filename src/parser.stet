@@ -1,5 +1,6 @@
 // Turns a lesson file into a Lesson, or into a list of all its mistakes. After a mistake it carries
-// on at the next line. Indentation means nothing, since `option` and `end` give the structure.
+// on at the next line. `option` and `end` give the structure, and indentation only helps to notice
+// an `option:` that was meant for `optional:`.
 import ./lesson { Card, Choice, Concept, Heading, Lesson, Option, Step }
 import ./meaning { Meaning }
 import ./outline { CardFacts, Mark }
@@ -18,6 +19,7 @@ const max_nesting = 1000
 
 type OpenCard {
   heading: Heading,
+  indent: List<u8>,  // The spaces and tabs before its `card:`.
   minutes: u32? = none,
   is_optional: Bool = false,
   has_optional_line: Bool = false,  // Its value may have been wrong.
@@ -59,6 +61,10 @@ pub fn parse(file: [u8], prior: [Concept] = []) -> Lesson fails Mistakes {
       parser.is_orderly() and meaning.of_lines(lines[..parser.line], known) == parser.meaning()
     }
 
+    invariant if parser.is_clean() {
+      parser.card_indent() == meaning.card_indent(lines[..parser.line])
+    }
+
     parser.read_line(line.strip_suffix("\r") else line)
   }
 
@@ -72,6 +78,11 @@ fn Parser.read_line(edit self, line: [u8]) {
     @is_orderly() and meaning.with_line((old self).meaning(), line, @line) == @meaning()
   }
 
+  claim if @is_clean() {
+    not meaning.is_mistyped_optional(line, (old self).card_indent())
+      and @card_indent() == meaning.card_indent_after((old self).card_indent(), line)
+  }
+
   @line += 1
   entry = syntax.read_entry(line) catch e { return @report_unreadable(e.message()) }
   Entry { keyword, value } = entry else return
@@ -79,7 +90,7 @@ fn Parser.read_line(edit self, line: [u8]) {
     :lesson => @set_title(value)
     :prior => if @is_at_top("prior") { add_concepts(edit @prior, value) }
     :period => @set_period(value)
-    :card => @open_card(value)
+    :card => @open_card(value, syntax.indent_of(line))
     :minutes => @set_minutes(value)
     :optional => @set_optional(value)
     :needs => if edit @current_card("needs") is some(card) { add_concepts(edit card.needs, value) }
@@ -88,6 +99,7 @@ fn Parser.read_line(edit self, line: [u8]) {
     }
     :note => if edit @current_card("note") is some(card) { card.notes.push(value) }
     :choice => @open_choice(value)
+    :option if @is_meant_for_optional(line, value) => @suggest_optional(value)
     :option => @open_option(value)
     :end => @close_choice(value)
   }
@@ -173,11 +185,11 @@ fn Parser.add_step(edit self, take step: Step) {
   if edit choice.options.last() is some(option) { option.steps.push(step) }
 }
 
-fn Parser.open_card(edit self, title: Str) {
+fn Parser.open_card(edit self, title: Str, indent: [u8]) {
   claim @has_added(old self, :card(meaning.new_card(Heading { title, line: @line })))
 
   @start_step()
-  @card = OpenCard { heading: @heading("card", title) }
+  @card = OpenCard { heading: @heading("card", title), indent }
 
   // That's how the plan marks a card that may be skipped.
   if syntax.visible_text(title).lower_ascii().ends_with("(optional)") {
@@ -254,6 +266,23 @@ fn Parser.open_choice(edit self, title: Str) {
   }
 
   @choices.push(OpenChoice { heading: @heading("choice", title) })
+}
+
+// A real choice of Yes and No doesn't have its options indented under a card.
+fn Parser.is_meant_for_optional(self, line: [u8], title: Str) -> Bool {
+  card = @card else return false
+  line.starts_with(card.indent)
+    and line.get(card.indent.size) is some(' ' | '\t')
+    and title.lower_ascii() is "yes" | "no"
+}
+
+// The card stays open and the line counts as an option, so whichever was meant, it's one mistake.
+fn Parser.suggest_optional(edit self, title: Str) {
+  @report(
+    "did you mean \"optional: {title}\"? If this is an option, don't indent it under the card"
+  )
+  heading = Heading { title, line: @line }
+  if edit @choices.last() is some(choice) { choice.options.push(Option { heading, steps: [] }) }
 }
 
 fn Parser.open_option(edit self, title: Str) {

@@ -137,6 +137,47 @@ test "(optional) may stand anywhere else" {
   expect optional_flags(file) == [false]
 }
 
+test "an option of yes or no is refused just if it's indented further than the card that it ends" {
+  indents = ["", " ", "\t", "  ", " \t", "\t ", "\t\t"]
+  title = each("yes", "YES", "no", "No", "yes please", "none")
+  advice =
+    "did you mean \"optional: {title}\"? If this is an option, don't indent it under the card"
+  for outer in indents {
+    for inner in indents {
+      file =
+        "choice: A\noption: B\n{outer}card: C\nminutes: 1\n\n# D\n{inner}Option :{title}\r\nend"
+      is_slip = title.size <= 3 and inner != outer and inner.starts_with(outer)
+      expect mistakes(file) == if is_slip { ["7: {advice}"] } else { [] }
+    }
+  }
+}
+
+test "an option of yes or no that ends no card may be indented in any way" {
+  file = """
+    card: A
+    minutes: 1
+    choice: B
+      option: Yes
+        option: No
+    choice: C
+      option: Yes
+      option: No
+    card: D
+    minutes: 1
+    end
+      option: no
+    end
+    """
+  expect mistakes(file) == []
+}
+
+test "a mistyped optional: is one mistake, even before the minutes or outside a choice" {
+  expect mistakes("{each("", "\u{feff}")}card: A\n option: no\n minutes: 1")
+    == [`2: did you mean "optional: no"? If this is an option, don't indent it under the card`]
+  expect mistakes("card: A\n minutes: 1\n{each("", "\u{a0}")}option: no")
+    == [`3: "option:" has to be inside a choice`]
+}
+
 test "a mistyped card's lines aren't reported as repeats" {
   details = "minutes: 1\noptional: yes\n"
   expect mistakes("card: A\n{details}card B\n{details}").map(each => each.cut(':').0.to_int())

@@ -67,6 +67,10 @@ pub fn visible_text(title: Str) -> Text {
   visible.trim()
 }
 
+const space_or_tab = ascii_set(" \t")
+
+pub fn indent_of(line: [u8]) -> [u8] { line[..line.skip(0, space_or_tab)] }
+
 // Returns none for a blank line or a comment.
 pub fn read_entry(line: [u8]) -> Entry? {
   // No other line is skipped.

@@ -31,6 +31,8 @@ spec fn card_marks(open: OpenCard?) -> [Mark] {
   ]
 }
 
+spec fn Parser.card_indent(self) -> [u8]? { @card?.indent }
+
 // No mistake has been found so far.
 spec fn Parser.is_clean(self) -> Bool { @mistakes.size == 0 }
 
