@@ -217,6 +217,9 @@ test "a --prior that isn't UTF-8 is refused for that reason" with scenarios {
   })
 }
 
+const number_advice =
+  "a comma between digits is unclear; write 1000 for 1,000, or put a space between two names"
+
 test "a number's comma can't pass one concept off as another" with scenarios {
   lesson = """
     card: Counting
@@ -237,6 +240,26 @@ test "a number's comma can't pass one concept off as another" with scenarios {
     expect run_command("in") == CommandResult { exit_code: 2, stderr }
     expect run_command("in --prior 'numbers to 1,000'")
       == CommandResult { exit_code: 2, stderr: "lessonplan: --prior: {advice} (see --help)\n" }
+  })
+}
+
+test "nor can the comma of a number in another script" with scenarios {
+  lesson = """
+    card: Big numbers
+      minutes: 10
+      teaches: counting to १,००,०००
+    card: Practice
+      minutes: 15
+      needs: counting to १,०००
+    """
+  with_lesson(lesson, () => {
+    stderr = """
+      in:3: {number_advice}
+      in:6: {number_advice}
+      No plan was printed: the lesson has 2 syntax errors.
+
+      """
+    expect run_command("in") == CommandResult { exit_code: 2, stderr }
   })
 }
 
