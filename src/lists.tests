@@ -6,6 +6,9 @@ pub table Piece | pasted: Str | plain: Str {
   letter        | "e"         | "e"
   accent        | "\u{301}"   | "\u{301}"
   digit         | "1"         | "1"
+  arabic_digit  | "\u{661}"   | "\u{661}"
+  bold_digit    | "\u{1d7cf}" | "\u{1d7cf}"
+  superscript   | "\u{b2}"    | "\u{b2}"
   space         | " "         | " "
   no_break      | "\u{a0}"    | " "
   comma         | ","         | ","
@@ -47,7 +50,7 @@ pub fn meaning(pieces: [Piece]) -> Reading {
       continue
     }
 
-    if chars[at - 1] == '1' and chars[at + 1] == '1' {
+    if [chars[at - 1], chars[at + 1]].all(c => c is '1' | '\u{661}' | '\u{1d7cf}') {
       return :refused("a name can't have a comma")
     }
 

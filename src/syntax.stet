@@ -183,10 +183,23 @@ spec fn has_no_keyword(list: [u8]) -> Bool {
   }
 }
 
+// A decimal digit of any script starts at this byte.
+spec fn is_digit_at(text: [u8], at: Int) -> Bool {
+  0 <= at < text.size
+    and utf8_whole(text, at)
+    and any c: Char { Int(c) == utf8_point(text, at) and unicode.is_digit(c) }
+}
+
+spec fn ends_in_digit(text: [u8]) -> Bool {
+  any at in 0..text.size {
+    is_digit_at(text, at) and at + utf8_width(text[at]) == text.size
+  }
+}
+
 // Splitting the list into names cuts no number in two.
 spec fn keeps_numbers_whole(list: [u8]) -> Bool {
   every at in 1..list.size - 1 {
-    not (list[at - 1].is_digit() and is_separator(list, at) and list[at + 1].is_digit())
+    not (ends_in_digit(list[..at]) and is_separator(list, at) and is_digit_at(list[at + 1..], 0))
   }
 }
 
