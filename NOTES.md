@@ -31,7 +31,7 @@ A path is a pick at each choice that I reach, and a decision to do or skip each 
 12. A lesson with no optional card gets the plan or the gaps that it got before cards could be
     optional, unless a rule below refuses it. `optional: no` is the same as having no such line.
 13. No list that's accepted has a keyword other than `end` that comes first or right after a space or a
-    comma, and is followed by a colon.
+    comma, and is followed by a colon. Nor is one cut between two decimal digits of any script.
 14. A card whose printed title ends in `(optional)` really is optional, so skipping it never causes a gap.
 
 ## Other rules

@@ -51,7 +51,7 @@ pub fn meaning(pieces: [Piece]) -> Reading {
     }
 
     if [chars[at - 1], chars[at + 1]].all(c => c is '1' | '\u{661}' | '\u{1d7cf}') {
-      return :refused("a name can't have a comma")
+      return :refused("a comma between digits is unclear")
     }
 
     if name.trim() != "" { names.push_unique(name.trim()) }

@@ -230,16 +230,17 @@ test "a number's comma can't pass one concept off as another" with scenarios {
       needs: numbers to 1,000,000
     """
   with_lesson(lesson, () => {
-    advice = "a name can't have a comma; write 1000 for 1,000, or put a space between two names"
     stderr = """
-      in:3: {advice}
-      in:6: {advice}
+      in:3: {number_advice}
+      in:6: {number_advice}
       No plan was printed: the lesson has 2 syntax errors.
 
       """
     expect run_command("in") == CommandResult { exit_code: 2, stderr }
-    expect run_command("in --prior 'numbers to 1,000'")
-      == CommandResult { exit_code: 2, stderr: "lessonplan: --prior: {advice} (see --help)\n" }
+    expect run_command("in --prior 'numbers to 1,000'") == CommandResult {
+      exit_code: 2,
+      stderr: "lessonplan: --prior: {number_advice} (see --help)\n",
+    }
   })
 }
 

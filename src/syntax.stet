@@ -42,7 +42,7 @@ pub fn LineError.message(self) -> Text {
     :keyword_in_list(keyword) =>
       "\"{keyword.name}:\" needs a line of its own; a list of concepts can't have it"
     :comma_in_number =>
-      "a name can't have a comma; write 1000 for 1,000, or put a space between two names"
+      "a comma between digits is unclear; write 1000 for 1,000, or put a space between two names"
     :unclosed_bracket => "a bracket isn't closed; close it before the end of this list of concepts"
   }
 }
@@ -210,7 +210,9 @@ fn check_remarks(list: [u8]) {
 
   for at, byte in list {
     if byte != '#' { continue }
-    if starts_word(list, at) and not has_digit_at(list, at + 1) { fail LineError.remark_in_list }
+    if starts_word(list, at) and list.get(at + 1) is not some('0'..='9') {
+      fail LineError.remark_in_list
+    }
   }
 }
 
@@ -248,12 +250,12 @@ fn open_after(byte: u8, open: Int) -> Int {
 
 // Refuses a list if it's unclear where a name ends: at a comma between two digits, which may be
 // part of a number, or after a bracket that isn't closed.
-fn check_separators(list: [u8]) {
+fn check_separators(list: Str) {
   claim succeeds == (keeps_numbers_whole(list) and open_brackets(list) == 0)
 
   var open = 0
-  for at, byte in list {
-    if byte == ',' and open == 0 and has_digit_at(list, at - 1) and has_digit_at(list, at + 1) {
+  for at, byte in list.bytes {
+    if byte == ',' and open == 0 and is_between_digits(list[..at], list[at + 1..]) {
       fail LineError.comma_in_number
     }
 
@@ -263,7 +265,13 @@ fn check_separators(list: [u8]) {
   if open > 0 { fail LineError.unclosed_bracket }
 }
 
-fn has_digit_at(list: [u8], at: Int) -> Bool { list.get(at) is some(byte) and byte.is_digit() }
+fn is_between_digits(before: Str, after: Str) -> Bool {
+  claim result == (ends_in_digit(before) and is_digit_at(after, 0))
+
+  var left = before, right = after
+  (some(last), some(first)) = (left.next_back(), right.next_char()) else return false
+  unicode.is_digit(last) and unicode.is_digit(first)
+}
 
 fn split_names(list: Str) -> List<Str> {
   claim result == names_in(list)

@@ -67,6 +67,20 @@ test "a comma between two digits is refused in a list of concepts, and only ther
   expect read_entry("{each("lesson", "card", "note", "choice", "option")}: 1,000")?.value == "1,000"
 }
 
+test "decimal digits of any script count around a comma, even mixed, but not after a #" {
+  digits = ['7', '\u{667}', '\u{96d}', '\u{ff17}', '\u{1d7d5}']
+  for a in digits {
+    for b in digits {
+      expect read_entry("needs: up to {a},{b}") fails :comma_in_number
+      for list in ["({a},{b})", "{a}, {b}", "{a},\u{bd}", "m\u{b2},{b}", "\u{2466},{b}"] {
+        expect read_entry("needs: {list}")?.value == list
+      }
+    }
+
+    if a != '7' { expect read_entry("needs: lab #{a}") fails :remark_in_list }
+  }
+}
+
 test "a remark is refused in a list of concepts, whatever it says" {
   before = each("", " ", "mass ", "mass\t", "mass\u{a0}", "mass,", "C#, lab #2 ", "mass (kg ")
   remark = each("#", "# 2", "#not yet", "##2", "#\u{ff12}", "# up to 1,000 :(")
