@@ -153,6 +153,25 @@ test "so is one whose capitals have accents" with scenarios {
   })
 }
 
+test "a hint gives the codes of characters that only look alike" with scenarios {
+  with_lesson("prior: \u{b5}m\ncard: Cells\n  minutes: 10\n  needs: \u{3bc}m\n", () => {
+    stderr = """
+      in:2: card "Cells" needs "\u{3bc}m" before it's taught
+        No choice comes before this card, so every path has this gap.
+        No card teaches it. Did you mean "\u{b5}m"? It has U+00B5 where this has U+03BC.
+
+      No plan was printed: the lesson has 1 gap.
+
+      """
+    expect run_command("in") == CommandResult { exit_code: 1, stderr }
+
+    corks = "card: Corks\n  minutes: 5\n  teaches: \u{fb02}oating\n"
+    outcome = run_command("-", input: corks + "card: Boats\n  minutes: 10\n  needs: floating\n")
+    expect outcome.exit_code == 1 and outcome.stdout == ""
+    expect outcome.stderr.contains("It has U+FB02 where this has U+0066.")
+  })
+}
+
 test "a misspelled keyword stops the plan, since it may hide a need" with scenarios {
   with_lesson("card: A\nminutes: 1\nneed: x\nend", () => {
     keywords =
