@@ -5,6 +5,7 @@ import ./gaps { Gap }
 import ./lesson { Card, Concept, Heading, Lesson, Pick, all_cards }
 import ./parser { Mistake }
 import ./schedule { Overrun }
+import ./syntax { code_of }
 
 pub fn mistake(file_name: Str, found: Mistake) -> Text {
   "{file_name}:{found.line}: {found.message}"
@@ -104,10 +105,19 @@ fn Sources.hint(self, concept: Concept) -> Text {
   }
 
   if @spellings.get(unicode.name_key(concept)) is some(similar) {
-    return "No card teaches it. Did you mean \"{similar}\"? Capitals matter."
+    return "No card teaches it. Did you mean \"{similar}\"? {difference(similar, concept)}"
   }
 
   "No card teaches it. If students already know it, list it under \"prior:\"."
+}
+
+// Says how two names with the same name_key first differ, which may be impossible to see.
+fn difference(suggested: Str, needed: Str) -> Text {
+  shared = suggested.common_prefix(needed).size
+  (some(theirs), some(ours)) = (suggested[shared..].chars.first(), needed[shared..].chars.first())
+    else panic("names are trimmed, so one that goes on past another has a longer key")
+  if unicode.lower_char(theirs) == unicode.lower_char(ours) { return "Capitals matter." }
+  "It has {code_of(theirs)} where this has {code_of(ours)}."
 }
 
 fn cite(heading: Heading) -> Text { "\"{heading.title}\" (line {heading.line})" }

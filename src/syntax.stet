@@ -35,7 +35,7 @@ pub fn LineError.message(self) -> Text {
   keywords = Keyword.all.map(keyword => keyword.name).join(", ")
   match self {
     :not_utf8 => "this line isn't UTF-8; save the file with that encoding"
-    :control_character(c) => "remove the control character U+{Int(c).hex(4).upper_ascii()}"
+    :control_character(c) => "remove the control character {code_of(c)}"
     :unknown_keyword(word) => "\"{word}\" isn't a keyword; use one of {keywords}"
     :no_keyword => "expected a keyword and a colon, as in \"card: Warm-up\""
     :remark_in_list => "a comment needs a line of its own; a list of concepts can't have one"
@@ -46,6 +46,8 @@ pub fn LineError.message(self) -> Text {
     :unclosed_bracket => "a bracket isn't closed; close it before the end of this list of concepts"
   }
 }
+
+pub fn code_of(c: Char) -> Text { "U+{Int(c).hex(4).upper_ascii()}" }
 
 // Makes text that looks the same compare equal: one space between words, and accents composed.
 pub fn tidy(bytes: [u8]) -> Text {
