@@ -1155,6 +1155,45 @@ test "option: yes, mistyped for optional: yes, doesn't add a way to fit the peri
   })
 }
 
+test "names, titles and options that only resemble a slip are printed" with scenarios {
+  lesson = """
+    prior: basic needs, footnote: style, ratio 1:2
+    choice: Extra (optional)
+      option: Yes
+    card: The (optional) comma
+      minutes: 5
+      needs: basic needs, footnote: style
+      teaches: m²,3D shapes, point (१,२)
+      note: Each pair needs: a ruler
+    option: No
+    end
+    """
+  with_lesson(lesson, () => {
+    stdout = """
+      Lesson plan
+      ========================================================================
+      Shortest running time: 0 min
+      Longest running time:  5 min
+      Prior knowledge:       basic needs, footnote: style, ratio 1:2
+
+      CHOICE 1: Extra (optional) (pick one) .......................... 0-5 min
+      |
+      +-( ) Option 1A: Yes ............................................. 5 min
+      |
+      |   [ ] The (optional) comma ..................................... 5 min
+      |       Needs:   basic needs, footnote: style
+      |       Teaches: m², 3D shapes, point (१,२)
+      |       Note:    Each pair needs: a ruler
+      |
+      +-( ) Option 1B: No .............................................. 0 min
+      |
+      END OF CHOICE 1
+
+      """
+    expect run_command("in") == CommandResult { exit_code: 0, stdout }
+  })
+}
+
 type Place = prior | needs | teaches | command_line
 
 fn reading(list: Str, place: Place) -> Reading {

@@ -77,6 +77,8 @@ long_list() {
   }'
 }
 
+repeated() { awk -v count="$1" -v text="$2" 'BEGIN { while (count--) printf "%s", text }'; }
+
 quiz() { printf 'card: Quiz\nminutes: 0\nneeds: %s\n' "$1"; }
 
 in_a_row 20000 > lesson
@@ -134,6 +136,24 @@ expect_count out 2 '(100000,1)'
 quiz "$(long_list 100000 "'")(" >> lesson
 expect_exit 2
 expect_count err 1 "^lesson:7: a bracket isn't closed"
+
+# Each colon and comma looks only at what's next to it, however long its word is.
+list="$(repeated 300000 'footnote:'), $(repeated 300000 '१,²')"
+{ printf 'prior: %s\n' "$list"; quiz "$list"; } > lesson
+expect_exit 0
+
+indent=$(repeated 300000 ' ')
+{
+  quiz "$list note:"
+  quiz "$list१,०"
+  printf '%scard: %s\nminutes: 1\n' "$indent" "$(repeated 300000 '(optional)')"
+  printf '%s option: yes\n' "$indent"
+} > lesson
+expect_exit 2
+expect_count err 1 '^lesson:3: "note:" needs a line of its own'
+expect_count err 1 '^lesson:6: a comma between digits'
+expect_count err 1 "^lesson:7: a card's title can't end in"
+expect_count err 1 '^lesson:9: did you mean "optional: yes"'
 
 # With a period. The demos of 720 rounds take a whole day, so there's no time for any lab.
 in_a_row 720 > lesson
