@@ -4,6 +4,9 @@
 - Brackets "make no difference" to a keyword in a list. I take that to mean that they don't shelter
   one, so `(mass, needs: volume)` is refused. But in `buoyancy (needs: mass)` the keyword follows
   neither a space nor a comma, so that's one name, and needs nothing. Should it be refused too?
+- A card's title may end in `(optional)` only on paper, because a zero-width space or the like is in it or
+  after it. Rule 14 needs that refused, and so it is, though rule 15 could be read as accepting it. Is
+  that wanted?
 
 ## Rules that must always hold
 A path is a pick at each choice that I reach, and a decision to do or skip each optional card.
@@ -29,10 +32,14 @@ A path is a pick at each choice that I reach, and a decision to do or skip each 
 11. An option or an optional card is marked too long, or a lesson is refused for its length, exactly
     when no path through it fits. A path through an optional card is one that does it.
 12. A lesson with no optional card gets the plan or the gaps that it got before cards could be
-    optional, unless a rule below refuses it. `optional: no` is the same as having no such line.
+    optional. `optional: no` is the same as having no such line. Rules 13 to 15 outrank this one.
 13. No list that's accepted has a keyword other than `end` that comes first or right after a space or a
     comma, and is followed by a colon. Nor is one cut between two decimal digits of any script.
 14. A card whose printed title ends in `(optional)` really is optional, so skipping it never causes a gap.
+15. Four slips are syntax errors: the two in rule 13, a card's title that ends in `(optional)`, and an
+    `option:` of yes or no that's indented under a card. A lesson with none of them gets the plan or the
+    rejection that it got before they were, apart from the words for a comma between digits, and the hint
+    for names that first differ in more than capitals.
 
 ## Other rules
 - A card can't meet its own need: a need is what students know when the card starts.

@@ -48,9 +48,9 @@ font. It shows the shortest and longest running times of the lesson and of each 
 | `option: TITLE` | Starts an option, which holds cards, further choices or nothing. |
 | `end` | Ends the innermost choice, where its options rejoin. |
 
-Indentation is only for the reader. Blank lines, and lines that start with `#`, are ignored. `prior`,
-`needs`, `teaches` and `note` may be repeated. Capitals matter in a concept's name, but not in a
-keyword, or in `yes` and `no`.
+Indentation is only for the reader, apart from the rule about `option: yes` below. Blank lines, and lines
+that start with `#`, are ignored. `prior`, `needs`, `teaches` and `note` may be repeated. Capitals matter
+in a concept's name, but not in a keyword, or in `yes` and `no`.
 
 ### Optional cards
 
@@ -62,6 +62,18 @@ The shortest time of the lesson, and of each choice and option, leaves these car
 counts them. **No later card can count on what an optional card teaches,** not even another optional one.
 Its own needs have to be met like any card's. If one extra builds on another, put both in one option of
 a choice, and don't mark the first as optional.
+
+Two slips are syntax errors:
+
+- **A card's title can't end in `(optional)`,** in any capitals, even if the card is optional. Remove that
+  and use `optional: yes`. Characters that can't be seen, such as a soft hyphen or a zero-width space,
+  make no difference. Titles of lessons, choices and options may end so. Other wordings, such as
+  `Clip [optional]` and `Clip (optional).`, aren't noticed, and later cards may count on such a card.
+- **An `option:` titled `yes` or `no`, in any capitals, can't end a card and be indented further than that
+  card's `card:` line,** since it was probably meant for `optional:`. Further means the same leading spaces
+  and tabs, and then more. So a real choice of Yes and No still works. The slip isn't noticed in a file
+  with no indentation, or where one line starts with a tab and the other with spaces, or where the
+  indentation is of no-break spaces. There, inside a choice, it adds an option.
 
 ### Lists of concepts
 
@@ -76,6 +88,13 @@ These rules don't apply to titles and notes.
   comma, is a syntax error, unless a digit from 0 to 9 follows it directly. Any other `#` is part of a
   name, as in `C#`, `F# major` and `lab #2`. So a remark that starts like those isn't noticed:
   `prior: mass# not volume, density` declares `density`.
+- **`//` starts no remark.** `prior: mass // not volume, density` declares `density` too.
+- **A keyword needs a line of its own.** Any keyword but `end` is a syntax error if it comes first in a
+  list, or right after a space or a comma, and is followed by a colon, as in
+  `teaches: buoyancy, needs: mass`. That holds in any capitals, inside brackets, and with spaces before
+  the colon. `basic needs`, `footnote: style` and `ratio 1:2` are names. A keyword that has no colon, or
+  is joined to what's before it, isn't noticed: `buoyancy;needs: mass` and `buoyancy (needs: mass)` are
+  one name each.
 - **A comma ends a name, unless it's inside brackets.** Any of `(`, `[` and `{` opens a bracket, and any
   of `)`, `]` and `}` closes the innermost one, so `pairs (x, y)` and `[0, 1)` are one name each.
   `(x,y)` and `(x, y)` are different names. A closing bracket with none open is ordinary text, and a
@@ -83,8 +102,10 @@ These rules don't apply to titles and notes.
 - **Nothing else opens a bracket.** So the interval `]0, 1]` is the two names `]0` and `1]`, and teaching
   it and `]2, 3]` meets a need for `]0, 3]`. The same goes for `<x, y>` and full-width brackets. Write
   `(0, 1]`, which is one name.
-- **Outside brackets, a comma between two digits is a syntax error,** as in `1,000`. `point (3,4)` is
-  a name.
+- **Quotes don't keep a name whole.** `"Yes, Virginia"` is the two names `"Yes` and `Virginia"`.
+- **Outside brackets, a comma between two decimal digits is a syntax error.** They may be of any script,
+  even mixed, as in `1,000` and `१,०००`. `point (3,4)` is a name. `²` and `½` aren't such digits, so
+  `m²,3D shapes` is two names.
 
 ## Fitting the class period
 
@@ -128,6 +149,15 @@ If there are optional cards on the way, the list says to skip each, as in
 `2. Skip the optional card "Pizza clip" (line 7).` If the gap's own card is optional, it ends by saying
 to do that one.
 
+If no card teaches a concept, but a name that's taught or already known nearly matches it, the hint
+suggests that name. It takes the first characters at which the two differ. If those are the same in lower
+case, it says `Capitals matter.` Otherwise it gives their codes, with the suggestion's first:
+
+    No card teaches it. Did you mean "µm"? It has U+00B5 where this has U+03BC.
+
+Names nearly match if Unicode's case folding makes them the same, as it does `ﬂ` and `fl`. Other
+look-alikes, such as a Latin and a Cyrillic `a`, get no suggestion.
+
 There's no plan either if no path fits the period, even with every optional card skipped. The message
 lists the options of a quickest path, and takes the first where several tie. If that path skips a card,
 it says that optional cards are left out. With `--period 24`, the example gets this:
@@ -163,11 +193,11 @@ Proved, for every input:
 | Each card or option that's on a path that fits gets a latest time. From that time you can still finish within the period, and from a minute later you can't. Any other gets the minutes by which the quickest path through it runs over. A path through an optional card is one that does it (src/schedule.stet). | That the plan asks for these with the right period, and turns them into the right clock times. |
 | If a file is accepted, only its blank lines and comments were skipped. The lesson has just the cards, choices and options that it gives, in order, with their lines, minutes, concepts and notes, and whether each card is optional (src/parser.stet, src/meaning.stet). | How a line is tidied and split into a keyword and a value, and that a correct file is accepted. |
 | A file is refused if it has two `minutes:` on a card, two `period:` lines, a `prior:` or `period:` after a card or a choice, or an `optional:` that isn't yes or no or that follows a yes on the same card (src/meaning.stet). | Refusing a second `optional:` after a no. |
-| A file's lists are split at just the commas outside brackets. A list is refused if it breaks the rule about `#`, leaves a bracket open, or has a comma outside brackets between two digits from 0 to 9 (src/syntax.stet). | Making pasted text plain, that a correct list is accepted, and that `--prior` is read in the same way. |
+| A file is refused if a card's title ends in `(optional)`, in any capitals, once what can't be seen is dropped (src/meaning.stet). | Dropping what can't be seen, that other titles are accepted, and that the plan adds `(optional)` to just the optional cards. |
+| A file is refused if an `option:` titled yes or no ends a card and is indented further than that card's `card:` line (src/meaning.stet). | That any other indentation is accepted. |
+| A file's lists are split at just the commas outside brackets. A list is refused if it breaks the rule about `#` or the one about keywords, leaves a bracket open, or has a comma outside brackets between two decimal digits of any script (src/syntax.stet). | Making pasted text plain, which characters the Unicode library counts as digits, that a correct list is accepted, and that `--prior` is read in the same way. |
 | Laying out the plan passes over no card, choice or option, and keeps their order. Breaking it into pages loses no row (src/plan.stet, src/paper.stet). | That each of them gets any rows, and that nothing extra is printed. |
 | Once the file and the command line are accepted, a lesson that has no gap and fits any period gets its plan, with exit code 0, or 3 if it can't be written. Any other gets a message for each gap and one if it doesn't fit, with code 1. Syntax errors give code 2. Apart from `--help`, code 0 means that the plan was written (src/main.stet). | The order of the messages, and that an unreadable file or a wrong command line gives code 2 and not 1 or 3. |
-
-A comma between the digits of another script, as in `१,०००`, isn't noticed, and ends a name.
 
 The proofs are about runs that finish. They don't rule out running out of memory or stack, or a total
 of minutes that overflows 64 bits. Overflow is checked at run time, and stops the program.
@@ -188,3 +218,5 @@ They do so with optional cards, periods and starts too, most often a period that
 just misses.
 They also build lists of plain and pasted characters, and compare how each is read under `prior:`,
 `needs:`, `teaches:` and `--prior` with a model of the rules above (src/lists.tests).
+They draw titles that may pass for an optional card's (src/main.tests), and names that nearly match, for
+the hint (src/report.tests).
