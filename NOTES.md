@@ -1,13 +1,5 @@
 # Notes
 
-## Open questions
-- Brackets "make no difference" to a keyword in a list. I take that to mean that they don't shelter
-  one, so `(mass, needs: volume)` is refused. But in `buoyancy (needs: mass)` the keyword follows
-  neither a space nor a comma, so that's one name, and needs nothing. Should it be refused too?
-- A card's title may end in `(optional)` only on paper, because a zero-width space or the like is in it or
-  after it. Rule 14 needs that refused, and so it is, though rule 15 could be read as accepting it. Is
-  that wanted?
-
 ## Rules that must always hold
 A path is a pick at each choice that I reach, and a decision to do or skip each optional card.
 
@@ -23,26 +15,18 @@ A path is a pick at each choice that I reach, and a decision to do or skip each 
 6. Dozens of choices or optional cards are checked promptly, with or without a period, though they
    make trillions of paths.
 7. A need is met only by that whole name, taught earlier or declared as prior knowledge, and never by
-   pieces of other names.
+   pieces of other names. In a list that's accepted, each comma outside brackets ends a name, and none
+   of those is between two decimal digits of any script. Nor does that list have a keyword other than
+   `end` that comes first or right after a space or a comma, and is followed by a colon.
 8. A list means the same under `prior:`, `needs:` and `teaches:`, and in `--prior`.
-9. A list with no `#`, bracket, curly quote, soft hyphen or zero-width space is untouched by the rules
-   for those: if it's accepted, each of its commas ends a name.
-10. If I pick an option or end a card by its printed time, some way through the rest of the lesson
-    finishes within the period. A minute later, none does.
-11. An option or an optional card is marked too long, or a lesson is refused for its length, exactly
+9. If I pick an option or end a card by its printed time, some way through the rest of the lesson
+   finishes within the period. A minute later, none does.
+10. An option or an optional card is marked too long, or a lesson is refused for its length, exactly
     when no path through it fits. A path through an optional card is one that does it.
-12. A lesson with no optional card gets the plan or the gaps that it got before cards could be
-    optional. `optional: no` is the same as having no such line. Rules 13 to 15 outrank this one.
-13. No list that's accepted has a keyword other than `end` that comes first or right after a space or a
-    comma, and is followed by a colon. Nor is one cut between two decimal digits of any script.
-14. A card whose printed title ends in `(optional)` really is optional, so skipping it never causes a gap.
-15. Four slips are syntax errors: the two in rule 13, a card's title that ends in `(optional)`, and an
-    `option:` of yes or no that's indented under a card. A lesson with none of them gets the plan or the
-    rejection that it got before they were, apart from the words for a comma between digits, and the hint
-    for names that first differ in more than capitals.
+11. A card whose printed title ends in `(optional)` really is optional, so skipping it never causes a gap.
+12. An `option:` of yes or no that's indented under a card is a syntax error, and never adds a path.
 
 ## Other rules
-- A card can't meet its own need: a need is what students know when the card starts.
 - All syntax errors are reported in one run, and gaps aren't looked for until there are none. But once
   a card has a line that can't be read, its missing or repeated `minutes:`, or its repeated
   `optional:`, waits for the next run.
@@ -52,12 +36,10 @@ A path is a pick at each choice that I reach, and a decision to do or skip each 
   It brings no further errors, for the card's later lines or for the choice's number of options.
 - A gap is reported once for each card and concept, in the file's order, with one way to expose it.
   Its hint names every card that teaches the concept, in the file's order.
-- A gap's choices skip every optional card on the way, each on a numbered row. If the gap's own card
-  is optional, the last row says to do it.
 - A refusal for length says that optional cards are left out if the path that it lists has one, even
   of 0 minutes. It doesn't name them.
-- Capitals matter in a name, so `CO` and `Co` are two concepts. Runs of spaces, and whether an accent
-  was typed as one character or two, don't. A blank or repeated name in a list is dropped.
+- Runs of spaces make no difference to a name, and nor does typing an accent as one character or two.
+  A blank or repeated name in a list is dropped.
 - A list with several faults gets one error. A remark is reported ahead of the others, and then the
   first keyword.
 - A file has to be UTF-8, with LF or CR LF line ends. Control characters other than tabs, and marks
