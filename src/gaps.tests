@@ -107,7 +107,7 @@ test "the gaps are those that trying every path finds, once each and in the file
   expect 100 <= sound_count <= 300  // Both verdicts were tried.
 }
 
-test "so are the gaps of a lesson with optional cards" (seed: u64) {
+test "the gaps of a lesson with optional cards are those that trying every path finds" (seed: u64) {
   set_time_limit(120s)
   _ = expect_gaps_by_trying(drawn.draw_walkable(seed, marks_optional: true).lesson)
 }

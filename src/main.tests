@@ -14,6 +14,18 @@ fn with_lesson(lesson: Str, scene: fn()) {
   scenarios.run(main, autostart: false, files: [("in", lesson)], scene)
 }
 
+// How the command refuses a file that has these mistakes.
+fn syntax_errors(messages: [Text]) -> CommandResult {
+  count = if messages.size == 1 { "1 syntax error" } else { "{messages.size} syntax errors" }
+  stderr = messages.join("\n") + "\nNo plan was printed: the lesson has {count}.\n"
+  CommandResult { exit_code: 2, stderr }
+}
+
+// How the command refuses a wrong command line.
+fn usage_error(message: Str) -> CommandResult {
+  CommandResult { exit_code: 2, stderr: "lessonplan: {message} (see --help)\n" }
+}
+
 test "a sound lesson's plan is printed, from a file or from standard input" with scenarios {
   with_lesson(example, () => {
     printed = run_command("in")
@@ -147,7 +159,7 @@ test "a concept that differs only in its capitals is suggested" with scenarios {
   })
 }
 
-test "so is one whose capitals have accents" with scenarios {
+test "a concept that differs only in an accented capital is suggested" with scenarios {
   with_lesson("prior: \u{c9}tat\ncard: Quiz\nminutes: 5\nneeds: \u{e9}tat", () => {
     expect run_command("in").stderr.contains("Did you mean \"\u{c9}tat\"?")
   })
@@ -176,17 +188,14 @@ test "a misspelled keyword stops the plan, since it may hide a need" with scenar
   with_lesson("card: A\nminutes: 1\nneed: x\nend", () => {
     keywords =
       "lesson, prior, period, card, minutes, optional, needs, teaches, note, choice, option, end"
-    stderr = """
-      in:3: "need" isn't a keyword; use one of {keywords}
-      in:4: there's no choice to end
-      No plan was printed: the lesson has 2 syntax errors.
-
-      """
-    expect run_command("in") == CommandResult { exit_code: 2, stderr }
+    expect run_command("in") == syntax_errors([
+      "in:3: \"need\" isn't a keyword; use one of {keywords}",
+      "in:4: there's no choice to end",
+    ])
   })
 }
 
-test "a missing file and a wrong command line" with scenarios {
+test "a missing file or operand is refused, and --help gives the usage" with scenarios {
   with_lesson(example, () => {
     expect run_command("x")
       == CommandResult { exit_code: 2, stderr: "lessonplan: \"x\": no such file or folder\n" }
@@ -231,8 +240,8 @@ test "--prior adds to the file's prior knowledge, and the plan lists it" with sc
 test "a --prior that isn't UTF-8 is refused for that reason" with scenarios {
   with_lesson(example, () => {
     latin_1 = system.decode_file_name(['c', 'a', 'f', 0xe9])
-    stderr = "lessonplan: --prior: this isn't UTF-8; convert it to that encoding (see --help)\n"
-    expect run_command("in --prior {latin_1}") == CommandResult { exit_code: 2, stderr }
+    expect run_command("in --prior {latin_1}")
+      == usage_error("--prior: this isn't UTF-8; convert it to that encoding")
   })
 }
 
@@ -249,21 +258,12 @@ test "a number's comma can't pass one concept off as another" with scenarios {
       needs: numbers to 1,000,000
     """
   with_lesson(lesson, () => {
-    stderr = """
-      in:3: {number_advice}
-      in:6: {number_advice}
-      No plan was printed: the lesson has 2 syntax errors.
-
-      """
-    expect run_command("in") == CommandResult { exit_code: 2, stderr }
-    expect run_command("in --prior 'numbers to 1,000'") == CommandResult {
-      exit_code: 2,
-      stderr: "lessonplan: --prior: {number_advice} (see --help)\n",
-    }
+    expect run_command("in") == syntax_errors(["in:3: {number_advice}", "in:6: {number_advice}"])
+    expect run_command("in --prior 'numbers to 1,000'") == usage_error("--prior: {number_advice}")
   })
 }
 
-test "nor can the comma of a number in another script" with scenarios {
+test "a number's comma is refused in another script too" with scenarios {
   lesson = """
     card: Big numbers
       minutes: 10
@@ -273,13 +273,7 @@ test "nor can the comma of a number in another script" with scenarios {
       needs: counting to १,०००
     """
   with_lesson(lesson, () => {
-    stderr = """
-      in:3: {number_advice}
-      in:6: {number_advice}
-      No plan was printed: the lesson has 2 syntax errors.
-
-      """
-    expect run_command("in") == CommandResult { exit_code: 2, stderr }
+    expect run_command("in") == syntax_errors(["in:3: {number_advice}", "in:6: {number_advice}"])
   })
 }
 
@@ -292,10 +286,9 @@ test "a remark after a list doesn't become prior knowledge" with scenarios {
     """
   with_lesson(lesson, () => {
     advice = "a comment needs a line of its own; a list of concepts can't have one"
-    stderr = "in:1: {advice}\nNo plan was printed: the lesson has 1 syntax error.\n"
-    expect run_command("in") == CommandResult { exit_code: 2, stderr }
+    expect run_command("in") == syntax_errors(["in:1: {advice}"])
     expect run_command("in --prior 'mass # not yet: volume, density'")
-      == CommandResult { exit_code: 2, stderr: "lessonplan: --prior: {advice} (see --help)\n" }
+      == usage_error("--prior: {advice}")
   })
 }
 
@@ -309,12 +302,8 @@ test "two lines that are run together don't teach what the second one needs" wit
       needs: density
     """
   with_lesson(lesson, () => {
-    stderr = """
-      in:3: "needs:" needs a line of its own; a list of concepts can't have it
-      No plan was printed: the lesson has 1 syntax error.
-
-      """
-    expect run_command("in") == CommandResult { exit_code: 2, stderr }
+    expect run_command("in")
+      == syntax_errors([`in:3: "needs:" needs a line of its own; a list of concepts can't have it`])
   })
 }
 
@@ -322,7 +311,7 @@ test "a pasted keyword is refused in --prior too" with scenarios {
   with_lesson("card: Sink or float\n  minutes: 15\n  needs: density\n", () => {
     advice = `"teaches:" needs a line of its own; a list of concepts can't have it`
     expect run_command("in --prior 'mass Tea\u{ad}ches : volume, density'")
-      == CommandResult { exit_code: 2, stderr: "lessonplan: --prior: {advice} (see --help)\n" }
+      == usage_error("--prior: {advice}")
   })
 }
 
@@ -360,10 +349,9 @@ test "a name with a comma in its brackets is one gap" with scenarios {
 test "a bracket has to be closed in the list that opens it" with scenarios {
   with_lesson("card: Weigh\nminutes: 10\nneeds: mass (kg\nneeds: g), volume", () => {
     advice = "a bracket isn't closed; close it before the end of this list of concepts"
-    stderr = "in:3: {advice}\nNo plan was printed: the lesson has 1 syntax error.\n"
-    expect run_command("in") == CommandResult { exit_code: 2, stderr }
+    expect run_command("in") == syntax_errors(["in:3: {advice}"])
     expect run_command("in --prior 'mass (kg, volume' --prior 'g)'")
-      == CommandResult { exit_code: 2, stderr: "lessonplan: --prior: {advice} (see --help)\n" }
+      == usage_error("--prior: {advice}")
   })
 }
 
@@ -531,10 +519,8 @@ test "gaps are reported ahead of the length, and syntax errors instead of both" 
 
       """
     expect run_command("in") == CommandResult { exit_code: 1, stderr }
-    expect run_command("-", input: lesson + "end") == CommandResult {
-      exit_code: 2,
-      stderr: "-:5: there's no choice to end\nNo plan was printed: the lesson has 1 syntax error.\n",
-    }
+    expect run_command("-", input: lesson + "end")
+      == syntax_errors(["-:5: there's no choice to end"])
   })
 }
 
@@ -555,36 +541,29 @@ test "--period wins over the file's line, whether it's longer or shorter" with s
 
 test "the file's period has to be correct, even with --period" with scenarios {
   with_lesson("period: 0\ncard: Quiz\n  minutes: 10\n", () => {
-    stderr = """
-      in:1: the period has to be a whole number of minutes from 1 to 1440
-      No plan was printed: the lesson has 1 syntax error.
-
-      """
     expect run_command("in {each("--period 30", "--start 9:05")}")
-      == CommandResult { exit_code: 2, stderr }
+      == syntax_errors(["in:1: the period has to be a whole number of minutes from 1 to 1440"])
   })
 }
 
 test "a bad period or start is a wrong command line" with scenarios {
   with_lesson("period: 40\n{example}", () => {
     for value in ["0", "1441", "+45", "-5", "45.0", "4_5", "''", "0 --period 45"] {
-      stderr =
-        "lessonplan: --period must be a whole number of minutes from 1 to 1440 (see --help)\n"
-      expect run_command("in --period {value}") == CommandResult { exit_code: 2, stderr }
+      expect run_command("in --period {value}")
+        == usage_error("--period must be a whole number of minutes from 1 to 1440")
     }
 
     for value in ["24:00", "9:5", "9", "''", "9 --start 9:05"] {
-      stderr = "lessonplan: --start must be a time from 0:00 to 23:59, like 9:05 (see --help)\n"
-      expect run_command("in --start {value}") == CommandResult { exit_code: 2, stderr }
+      expect run_command("in --start {value}")
+        == usage_error("--start must be a time from 0:00 to 23:59, like 9:05")
     }
   })
 }
 
 test "--start with no period asks for one, even if the lesson has a gap" with scenarios {
   with_lesson(example + each("", "needs: x"), () => {
-    stderr =
-      "lessonplan: --start needs a period; give --period or a \"period:\" line (see --help)\n"
-    expect run_command("in --start 9:05") == CommandResult { exit_code: 2, stderr }
+    expect run_command("in --start 9:05")
+      == usage_error("--start needs a period; give --period or a \"period:\" line")
   })
 }
 
@@ -1028,7 +1007,7 @@ test "a lesson is refused if it doesn't fit even without its optional cards" wit
   })
 }
 
-test "so is one with sixty optional cards" with scenarios {
+test "a lesson that doesn't fit without its sixty optional cards is refused" with scenarios {
   var lesson = "card: Start\nminutes: 30\n"
   for n in 1..=60 { lesson.add("card: Extra {n}\nminutes: {n}\noptional: yes\n") }
   with_lesson(lesson + "card: Finish\nminutes: 16\n", () => {
@@ -1065,15 +1044,11 @@ test "a refusal mentions optional cards only if its own path skips one" with sce
 
 test "a wrong or repeated optional: is a syntax error" with scenarios {
   with_lesson("card: Puzzle\n  minutes: 9\n  optional: maybe\n", () => {
-    conclusion = "No plan was printed: the lesson has 1 syntax error.\n"
-    expect run_command("in") == CommandResult {
-      exit_code: 2,
-      stderr: "in:3: \"optional:\" has to be yes or no\n{conclusion}",
-    }
+    expect run_command("in") == syntax_errors([`in:3: "optional:" has to be yes or no`])
 
     twice = "card: Puzzle\n  optional: yes\n  minutes: 9\n  optional: yes\n"
-    stderr = "-:4: the card on line 1 already has an \"optional:\" line\n{conclusion}"
-    expect run_command("-", input: twice) == CommandResult { exit_code: 2, stderr }
+    expect run_command("-", input: twice)
+      == syntax_errors([`-:4: the card on line 1 already has an "optional:" line`])
   })
 }
 
@@ -1087,12 +1062,9 @@ test "a title can't pass a card off as optional" with scenarios {
       needs: density
     """
   with_lesson(lesson, () => {
-    stderr = """
-      in:1: a card's title can't end in "(optional)"; remove that, and use "optional: yes"
-      No plan was printed: the lesson has 1 syntax error.
-
-      """
-    expect run_command("in") == CommandResult { exit_code: 2, stderr }
+    expect run_command("in") == syntax_errors([
+      `in:1: a card's title can't end in "(optional)"; remove that, and use "optional: yes"`,
+    ])
   })
 }
 
@@ -1146,12 +1118,9 @@ test "option: yes, mistyped for optional: yes, doesn't add a way to fit the peri
     end
     """
   with_lesson(lesson, () => {
-    stderr = """
-      in:7: did you mean "optional: yes"? If this is an option, don't indent it under the card
-      No plan was printed: the lesson has 1 syntax error.
-
-      """
-    expect run_command("in --period 45") == CommandResult { exit_code: 2, stderr }
+    expect run_command("in --period 45") == syntax_errors([
+      `in:7: did you mean "optional: yes"? If this is an option, don't indent it under the card`,
+    ])
   })
 }
 
@@ -1219,7 +1188,7 @@ test "a list means the same wherever it stands, and however it was pasted" (piec
   expect_meaning(pieces)
 }
 
-test "so does every short list" {
+test "every list of three pieces means the same wherever it stands" {
   for a in Piece.all {
     for b in Piece.all {
       for c in Piece.all { expect_meaning([a, b, c]) }

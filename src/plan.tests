@@ -184,19 +184,19 @@ test "a card that's taller than a page isn't parted from its time" {
   expect pages.any(page => page.contains("[ ] First") and page.contains("End by:  minute 45"))
 }
 
-test "nor is an optional one that's too long" {
+test "an optional card that's taller than a page isn't parted from its Too long: row" {
   tall = "card: Extra\nminutes: 45\noptional: yes\n" + "note: .\n".repeat(60)
   expect plan_for(start_with_notes(each(40..52)) + tall)
     .contains(". 45 min\n    Too long: 1 min over at best\n")
 }
 
-test "nor is a title that's taller than a page" {
+test "a title that's taller than a page isn't parted from its time" {
   tall = "card: {"word ".repeat(13 * 60)}last\nminutes: 1"
   plan = plan_for(start_with_notes(each(38..50)) + tall)
   expect plan.contains(". 1 min\n    End by:  minute 45\n")
 }
 
-test "nor is an option, in a run of headings that's taller than a page" {
+test "an option isn't parted from its time, in a run of headings that's taller than a page" {
   slow = "card: C\nminutes: {each(1, 4_294_967_295)}\n"
   nested = "choice: A\noption: B\n".repeat(30) + slow + "option: D\nend\n".repeat(30)
   for page in plan_for(start_with_notes(each(0..6)) + nested).split('\u{c}') {
