@@ -138,7 +138,7 @@ fn main() -> u8 {
 }
 
 // Reads each argument as if it were the value of a `prior:` line.
-fn read_prior(arguments: [Text]) -> List<Concept> {
+pub fn read_prior(arguments: [Text]) -> List<Concept> {
   var concepts = Set<Concept>()
   for argument in arguments {
     list = syntax.read_list(syntax.tidy(system.raw_name_bytes(argument)))
