@@ -4,6 +4,7 @@
 import cli
 import io
 import system
+import ./concept_list
 import ./gaps { Gap, SoundLesson }
 import ./lesson { Concept, Lesson }
 import ./parser { Mistake }
@@ -141,8 +142,8 @@ fn main() -> u8 {
 pub fn read_prior(arguments: [Text]) -> List<Concept> {
   var concepts = Set<Concept>()
   for argument in arguments {
-    list = syntax.read_list(syntax.tidy(system.raw_name_bytes(argument)))
-    syntax.add_concepts(edit concepts, list)
+    list = concept_list.read_list(syntax.tidy(system.raw_name_bytes(argument)))
+    concept_list.add_concepts(edit concepts, list)
   }
 
   concepts.keys()

@@ -1,8 +1,9 @@
 // Says what a lesson file means, for the parser's claims. It takes the lines one at a time, and
 // unlike the parser it builds no tree and words no mistakes. None of this is built.
 import ./lesson { Heading, Lesson }
+import ./list_meaning { names_in, with_names }
 import ./outline { CardFacts, Mark }
-import ./syntax { Entry, names_in, with_names }
+import ./syntax { Entry }
 
 pub spec data Meaning { title: Text?, prior: List<List<u8>>, period: Int?, marks: List<Mark> }
 

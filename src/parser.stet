@@ -1,11 +1,12 @@
 // Turns a lesson file into a Lesson, or into a list of all its mistakes. After a mistake it carries
 // on at the next line. `option` and `end` give the structure, and indentation only helps to notice
 // an `option:` that was meant for `optional:`.
+import ./concept_list { add_concepts }
 import ./lesson { Card, Choice, Concept, Heading, Lesson, Option, Step }
 import ./meaning { Meaning }
 import ./outline { CardFacts, Mark }
 import ./period { Length, length_rule }
-import ./syntax { Entry, add_concepts }
+import ./syntax { Entry }
 
 part proofs/parser
 

@@ -1,5 +1,5 @@
 // What follows from the way that a list of concepts is split into names.
-part of syntax
+part of list_meaning
 
 spec fn is_whole_name(name: [u8]) -> Bool {
   open_brackets(name) == 0 and every at in 0..name.size { not is_separator(name, at) }
