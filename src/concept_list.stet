@@ -1,15 +1,26 @@
 // Reads a list of concepts, which is the value of `prior:`, `needs:` or `teaches:`, or a --prior.
+import system
 import unicode
 import ./lesson { Concept }
 import ./list_meaning {
   ends_in_digit, ends_in_keyword, has_no_keyword, has_no_remark, is_digit_at, keeps_numbers_whole,
   names_in, open_brackets, with_names,
 }
-import ./syntax { Keyword, LineError, tidy }
+import ./syntax { Keyword, SyntaxError, tidy_line }
+
+// Returns the concepts in some arguments. Each is read as if it were the value of a `prior:` line.
+pub fn read_arguments(arguments: [Text]) -> List<Concept> {
+  var concepts = Set<Concept>()
+  for argument in arguments {
+    add_concepts(edit concepts, read_list(tidy_line(system.raw_name_bytes(argument))))
+  }
+
+  concepts.keys()
+}
 
 // Returns a tidied list of concepts in its plain form, unless it may not say what its writer meant.
 pub fn read_list(typed: Str) -> Text {
-  list = plain_form(typed)
+  list = plain_list(typed)
 
   // A remark may hold anything, so it's reported ahead of what's in it.
   check_remarks(list)
@@ -19,7 +30,7 @@ pub fn read_list(typed: Str) -> Text {
 }
 
 // Undoes what a word processor does to text: curly quotes, soft hyphens and zero-width spaces.
-fn plain_form(typed: Str) -> Text {
+fn plain_list(typed: Str) -> Text {
   if typed.is_ascii() { return typed }
 
   var plain = ""
@@ -33,7 +44,7 @@ fn plain_form(typed: Str) -> Text {
   }
 
   // What was dropped may have stood between two spaces, or between a letter and its accent.
-  if plain == typed { plain } else { tidy(plain) }
+  if plain == typed { plain } else { tidy_line(plain) }
 }
 
 fn starts_word(list: [u8], at: Int) -> Bool { at == 0 or list.get(at - 1) is some(' ' | ',') }
@@ -44,7 +55,7 @@ fn check_remarks(list: [u8]) {
   for at, byte in list {
     if byte != '#' { continue }
     if starts_word(list, at) and list.get(at + 1) is not some('0'..='9') {
-      fail LineError.remark_in_list
+      fail SyntaxError.remark_in_list
     }
   }
 }
@@ -54,7 +65,7 @@ fn check_keywords(list: [u8]) {
 
   for at, byte in list {
     if byte == ':' and last_keyword(list[..at].trim_end()) is some(keyword) {
-      fail LineError.keyword_in_list(keyword)
+      fail SyntaxError.keyword_in_list(keyword)
     }
   }
 }
@@ -89,13 +100,13 @@ fn check_separators(list: Str) {
   var open = 0
   for at, byte in list.bytes {
     if byte == ',' and open == 0 and is_between_digits(list[..at], list[at + 1..]) {
-      fail LineError.comma_in_number
+      fail SyntaxError.comma_in_number
     }
 
     open = open_after(byte, open)
   }
 
-  if open > 0 { fail LineError.unclosed_bracket }
+  if open > 0 { fail SyntaxError.unclosed_bracket }
 }
 
 fn is_between_digits(before: Str, after: Str) -> Bool {

@@ -1,5 +1,4 @@
 import ./lists { Piece, Reading }
-import ./main { read_prior }
 import ./parser
 import ./syntax { read_entry }
 
@@ -64,7 +63,7 @@ test "each keyword but end is refused with its colon in a list, however it's typ
         for word in ["{keyword.name}", keyword.name.upper_ascii()] {
           line = "teaches: {before}{word}{after}"
           if keyword is not :end {
-            expect read_entry(line) fails LineError.keyword_in_list(keyword)
+            expect read_entry(line) fails SyntaxError.keyword_in_list(keyword)
           }
         }
       }
@@ -112,7 +111,9 @@ type Place = prior | needs | teaches | command_line
 
 fn reading(list: Str, place: Place) -> Reading {
   if place is :command_line {
-    return :names(read_prior([list]) catch e { return :refused(e.message().cut(';').0) })
+    return :names(read_arguments([list]) catch e {
+      return :refused(e.message(:argument).cut(';').0)
+    })
   }
 
   card = "card: A\nminutes: 1"

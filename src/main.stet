@@ -76,7 +76,9 @@ claim before ask_for_period() {
 // What's parsed is all that was read, with just the prior knowledge that the command line gave.
 claim before parser.parse(file, prior) {
   (any io.Reader.read_all(_, _) returned contents { file == contents })
-    and any cli.read<Options>(_, _, _, _, _) returned options { prior == read_prior(options.prior) }
+    and any cli.read<Options>(_, _, _, _, _) returned options {
+      prior == concept_list.read_arguments(options.prior)
+    }
 }
 
 fn main() -> u8 {
@@ -103,14 +105,9 @@ fn main() -> u8 {
   claim if result == 0 { io.write_stdout returned _ or cli.report returned 0 }
 
   options = cli.read<Options>("lessonplan") catch e { return cli.report(e) }
-  prior = read_prior(options.prior) catch e {
-    reason = if e is :not_utf8 {
-      "this isn't UTF-8; convert it to that encoding"
-    } else {
-      e.message()
-    }
-
-    return cli.report(cli.invalid("lessonplan", "--prior: {system.unquoted_line(reason)}"))
+  prior = concept_list.read_arguments(options.prior) catch e {
+    reason = system.unquoted_line(e.message(:argument))
+    return cli.report(cli.invalid("lessonplan", "--prior: {reason}"))
   }
 
   file = io.reader_or_stdin(options.file.path()).read_all() catch e {
@@ -136,17 +133,6 @@ fn main() -> u8 {
     :sound(_) => reject(file_name, lesson, [], overrun)
     :unsound(found) => reject(file_name, lesson, found, overrun)
   }
-}
-
-// Reads each argument as if it were the value of a `prior:` line.
-pub fn read_prior(arguments: [Text]) -> List<Concept> {
-  var concepts = Set<Concept>()
-  for argument in arguments {
-    list = concept_list.read_list(syntax.tidy(system.raw_name_bytes(argument)))
-    concept_list.add_concepts(edit concepts, list)
-  }
-
-  concepts.keys()
 }
 
 fn ask_for_period() -> u8 {

@@ -41,6 +41,13 @@ test "a misspelled keyword stops the plan, since it may hide a need" with scenar
   })
 }
 
+test "a line that isn't UTF-8 is refused, with advice on saving the file" with scenarios {
+  with_lesson("", () => {
+    expect run_command("-", input: concat(["card: caf", [0xe9]]))
+      == syntax_errors(["-:1: this line isn't UTF-8; save the file with that encoding"])
+  })
+}
+
 test "a missing file or operand is refused, and --help gives the usage" with scenarios {
   with_lesson(example, () => {
     expect run_command("x")

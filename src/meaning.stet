@@ -57,7 +57,7 @@ spec fn is_misleading(before: Meaning, keyword: syntax.Keyword, value: Str) -> B
     :prior => before.marks.size > 0
     :period => before.marks.size > 0 or before.period is not none
     :lesson => before.title is not none
-    :card => syntax.visible_text(value).lower_ascii().ends_with("(optional)")
+    :card => syntax.visible_title(value).lower_ascii().ends_with("(optional)")
     :minutes => before.marks.last() is some(:card(card)) and card.minutes is not none
     :optional => not (value.lower_ascii() == "yes" or value.lower_ascii() == "no")
       or (before.marks.last() is some(:card(card)) and card.is_optional)

@@ -85,7 +85,7 @@ fn Parser.read_line(edit self, line: [u8]) {
   }
 
   @line += 1
-  entry = syntax.read_entry(line) catch e { return @report_unreadable(e.message()) }
+  entry = syntax.read_entry(line) catch e { return @report_unreadable(e.message(:line)) }
   Entry { keyword, value } = entry else return
   match keyword {
     :lesson => @set_title(value)
@@ -193,7 +193,7 @@ fn Parser.open_card(edit self, title: Str, indent: [u8]) {
   @card = OpenCard { heading: @heading("card", title), indent }
 
   // That's how the plan marks a card that may be skipped.
-  if syntax.visible_text(title).lower_ascii().ends_with("(optional)") {
+  if syntax.visible_title(title).lower_ascii().ends_with("(optional)") {
     @report(`a card's title can't end in "(optional)"; remove that, and use "optional: yes"`)
   }
 }
