@@ -22,16 +22,21 @@ const words: List<Text> = ["Lab", "end", "card:", "#1", "a,b", "\"why?\"", "th\u
 // The lines that go under a card, in any order.
 type Detail = minutes | optional | needs | teaches | notes
 
-type Typist { rng: random.Rng, marks_optional: Bool, file: Text = "", line: Int = 0 }
+// An even seed gives a lesson with no optional card, in which more of the needs are met.
+fn details_for(seed: u64) -> List<Detail> {
+  Detail.all.filter(detail => seed % 2 == 1 or detail is not :optional)
+}
 
-pub fn draw(seed: u64, period: Length? = none, marks_optional: Bool = false) -> Drawn {
-  var typist = Typist { rng: random.new(seed), marks_optional }
+type Typist { rng: random.Rng, details: List<Detail>, file: Text = "", line: Int = 0 }
+
+pub fn draw(seed: u64, period: Length? = none) -> Drawn {
+  var typist = Typist { rng: random.new(seed / 2), details: details_for(seed) }
   typist.file.add(typist.one_of(["", "", "\u{feff}"]))
   var lesson = Lesson { period, steps: [] }
   if typist.rng.below(2) == 0 { lesson.title = typist.heading("lesson").title }
   if period is some(length) { typist.type_entry("period", "{length.minutes}") }
   lesson.prior = typist.concept_list("prior", one_in: 3)
-  lesson.steps = typist.steps(1 + typist.rng.below(4), depth: 2 + Int(seed % 2))
+  lesson.steps = typist.steps(1 + typist.rng.below(4), depth: 2 + Int(seed / 2 % 2))
 
   // The last line needn't be ended.
   file = if typist.rng.below(2) == 0 { typist.file[..] } else { typist.file.trim_end() }
@@ -39,10 +44,18 @@ pub fn draw(seed: u64, period: Length? = none, marks_optional: Bool = false) -> 
 }
 
 // For a test that walks every path, whatever its seed. A few seeds give far too many to walk.
-pub fn draw_walkable(seed: u64, period: Length? = none, marks_optional: Bool = false) -> Drawn {
-  written = draw(seed, period, marks_optional)
+pub fn draw_walkable(seed: u64, period: Length? = none) -> Drawn {
+  written = draw(seed, period)
   if path_count(written.lesson.steps) <= 5000 { return written }
-  draw_walkable(seed +% 1, period, marks_optional)
+  draw_walkable(seed +% 2, period)  // This seed has the same details.
+}
+
+// The lessons of the first 800 seeds. Only optional cards give these too many paths to walk.
+pub fn fixed_lessons() -> List<Lesson> {
+  List.filled_by(800, index => {
+    seed = u64(index)
+    if details_for(seed).has(:optional) { draw_walkable(seed).lesson } else { draw(seed).lesson }
+  })
 }
 
 fn path_count(steps: [Step]) -> Int {
@@ -80,8 +93,7 @@ fn Typist.choice(edit self, depth: Int) -> Choice {
 
 fn Typist.card(edit self) -> Card {
   var card = Card { heading: @heading("card"), minutes: 0 }
-  details = Detail.all.filter(detail => @marks_optional or detail is not :optional)
-  for detail in @rng.sample(details, details.size) {
+  for detail in @rng.sample(@details, @details.size) {
     match detail {
       :minutes => {
         card.minutes = if @rng.below(30) == 0 { 4_294_967_295 } else { u32(@rng.below(20)) }

@@ -2,6 +2,7 @@ import sim
 import ./drawn
 import ./model
 import ./parser
+import ./snippets { either, needing, optional, teaching }
 
 fn gaps_in(lesson: Lesson) -> List<Gap> {
   match check(lesson) {
@@ -24,13 +25,6 @@ fn described(file: Str) -> List<Text> {
     picks = gap.picks.map(pick_name).join(" ")
     "{gap.need.card.title} needs {gap.need.concept} after [{picks}]"
   })
-}
-
-fn teaching(concepts: Str) -> Text { "card: Teach\nminutes: 1\nteaches: {concepts}\n" }
-fn needing(concepts: Str) -> Text { "card: Use\nminutes: 1\nneeds: {concepts}\n" }
-
-fn either(first: Str, first_steps: Str, second: Str, second_steps: Str) -> Text {
-  "choice: Choice\noption: {first}\n{first_steps}option: {second}\n{second_steps}end\n"
 }
 
 test "a need is met by prior knowledge or by an earlier card" {
@@ -66,8 +60,6 @@ test "one bad path is found among 2^80" {
   expect described(choice.repeat(80) + needing("a")) == ["Use needs a after [{"No ".repeat(79)}No]"]
 }
 
-fn optional(card: Str) -> Text { "{card}optional: yes\n" }
-
 test "what an optional card teaches can't be counted on, even by another optional card" {
   extra = optional(teaching("a"))
   expect described(extra + needing("a")) == ["Use needs a after [skip:Teach]"]
@@ -87,29 +79,21 @@ test "one bad way to do or skip 80 optional cards is found" {
     == ["Use needs a after [{"skip:Teach ".repeat(79)}skip:Teach]"]
 }
 
-// Returns whether the lesson is sound.
-fn expect_gaps_by_trying(lesson: Lesson) -> Bool {
-  found = gaps_in(lesson)
-  expected = model.gaps_by_trying(lesson)
-  expect found.all(gap => expected.has(gap))
-  expect expected.all(gap => found.count(each => each.need == gap.need) == 1)
-  expect found.map(gap => gap.need.card.line).is_sorted()
-  found.is_empty()
-}
-
 test "the gaps are those that trying every path finds, once each and in the file's order" {
   set_time_limit(120s)
-  var sound_count = 0
-  for seed in 0..400 {
-    if expect_gaps_by_trying(drawn.draw(u64(seed)).lesson) { sound_count += 1 }
+  var sound_counts = [0, 0]
+  for seed, lesson in drawn.fixed_lessons() {
+    found = gaps_in(lesson)
+    expected = model.gaps_by_trying(lesson)
+    expect found.all(gap => expected.has(gap))
+    expect expected.all(gap => found.count(each => each.need == gap.need) == 1)
+    expect found.map(gap => gap.need.card.line).is_sorted()
+    if found.is_empty() { sound_counts[seed % 2] += 1 }
   }
 
-  expect 100 <= sound_count <= 300  // Both verdicts were tried.
-}
-
-test "the gaps of a lesson with optional cards are those that trying every path finds" (seed: u64) {
-  set_time_limit(120s)
-  _ = expect_gaps_by_trying(drawn.draw_walkable(seed, marks_optional: true).lesson)
+  // Both verdicts were tried. Odd seeds have optional cards, so fewer of their lessons are sound.
+  expect 100 <= sound_counts[0] <= 300
+  expect 50 <= sound_counts[1] <= 300
 }
 
 // What may be beside an inner choice.

@@ -78,7 +78,7 @@ test "a file from Windows is read" {
 }
 
 test "a lesson is read as it was meant, however it was typed" (seed: u64, period: Length?) {
-  written = drawn.draw(seed, period, marks_optional: each(false, true))
+  written = drawn.draw(each(seed, seed +% 1), period)  // One of them may have optional cards.
   expect parse(written.file) == written.lesson
 }
 

@@ -45,12 +45,8 @@ test "an optional card's limit counts its own minutes, and no other optional car
   expect limits(file, 9) == [("Extra", :over(1)), ("Extra", :over(1)), ("Quiz", :latest(9))]
 }
 
-test "the limits are those that trying every path finds" (
-  seed: u64,
-  room: u8,
-  marks_optional: Bool,
-) {
-  steps = drawn.draw_walkable(seed, none, marks_optional).lesson.steps
+test "the limits are those that trying every path finds" (seed: u64, room: u8) {
+  steps = drawn.draw_walkable(seed).lesson.steps
   period = Length { minutes: 1 + Int(room) % 60 }
   trials = model.trials(steps)
   found = deadlines(steps, period)

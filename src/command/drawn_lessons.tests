@@ -20,11 +20,9 @@ fn run_drawn(
   (lesson, run_command(arguments + options, input: written.file))
 }
 
-test "a lesson's text leads to its whole plan, once its gaps are prior knowledge" (
-  seed: u64,
-  marks_optional: Bool,
-) with scenarios {
-  written = drawn.draw_walkable(seed, none, marks_optional)
+test "a lesson's text leads to its whole plan, once its gaps are prior knowledge" (seed: u64)
+    with scenarios {
+  written = drawn.draw_walkable(seed)
   missing = Set.of(model.gaps_by_trying(written.lesson).map(gap => gap.need.concept)).keys()
   with_lesson("", () => {
     (lesson, outcome) = run_drawn(written, missing)
@@ -33,15 +31,11 @@ test "a lesson's text leads to its whole plan, once its gaps are prior knowledge
   })
 }
 
-test "a lesson's text leads to a rejection with each of its gaps, if it has any" (
-  seed: u64,
-  marks_optional: Bool,
-) with scenarios {
+test "a lesson's text leads to a rejection with each of its gaps, if it has any" (seed: u64)
+    with scenarios {
   with_lesson("", () => {
-    (lesson, outcome) = run_drawn(
-      drawn.draw_walkable(seed, none, marks_optional),
-      if seed % 3 == 0 { ["mass"] } else { [] },
-    )
+    (lesson, outcome) =
+      run_drawn(drawn.draw_walkable(seed), if seed % 3 == 0 { ["mass"] } else { [] })
     if model.gaps_by_trying(lesson).is_empty() {
       expect outcome.exit_code == 0 and outcome.stderr == ""
       expect printed.read_plan(outcome.stdout) == printed.expected_plan(lesson)
@@ -67,10 +61,9 @@ test "with a period, a lesson's text leads to the times or the rejection that it
   in_file: Length?,
   path: u16,
   start: MinuteOfDay?,
-  marks_optional: Bool,
 ) with scenarios {
   set_time_limit(120s)
-  written = drawn.draw_walkable(seed, in_file, marks_optional)
+  written = drawn.draw_walkable(seed, in_file)
   missing = Set.of(model.gaps_by_trying(written.lesson).map(gap => gap.need.concept)).keys()
   also_known = if seed % 5 == 0 { missing[..0] } else { missing[..] }
 
@@ -105,7 +98,8 @@ test "each garbled line in a lesson is reported, wherever it is, and nothing els
   others: List<(u16, Garbled)>,
 ) with scenarios {
   var input = "", line = 0, expected = List<Text>()
-  rows = drawn.draw(seed, marks_optional: true).file.trim_prefix("\u{feff}").split('\n').list()
+  written = drawn.draw(each(seed, seed +% 1))  // One of them may have optional cards.
+  rows = written.file.trim_prefix("\u{feff}").split('\n').list()
   for index, row in rows {
     input.add("{row}\n")
     line += 1
