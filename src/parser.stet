@@ -6,7 +6,7 @@ import ./lesson { Card, Choice, Concept, Heading, Lesson, Option, Step }
 import ./meaning { Meaning }
 import ./outline { CardFacts, Mark }
 import ./period { Length, length_rule }
-import ./syntax { Entry }
+import ./syntax { Entry, Keyword, indent_of, read_yes_or_no }
 
 part proofs/parser
 
@@ -89,18 +89,18 @@ fn Parser.read_line(edit self, line: [u8]) {
   Entry { keyword, value } = entry else return
   match keyword {
     :lesson => @set_title(value)
-    :prior => if @is_at_top("prior") { add_concepts(edit @prior, value) }
+    :prior => if @expect_top(:prior) { add_concepts(edit @prior, value) }
     :period => @set_period(value)
-    :card => @open_card(value, syntax.indent_of(line))
+    :card => @open_card(value, indent_of(line))
     :minutes => @set_minutes(value)
     :optional => @set_optional(value)
-    :needs => if edit @current_card("needs") is some(card) { add_concepts(edit card.needs, value) }
+    :needs => if edit @expect_card(:needs) is some(card) { add_concepts(edit card.needs, value) }
     :teaches => {
-      if edit @current_card("teaches") is some(card) { add_concepts(edit card.teaches, value) }
+      if edit @expect_card(:teaches) is some(card) { add_concepts(edit card.teaches, value) }
     }
-    :note => if edit @current_card("note") is some(card) { card.notes.push(value) }
+    :note => if edit @expect_card(:note) is some(card) { card.notes.push(value) }
     :choice => @open_choice(value)
-    :option if @is_meant_for_optional(line, value) => @suggest_optional(value)
+    :option if @is_meant_for_optional(indent_of(line), value) => @suggest_optional(value)
     :option => @open_option(value)
     :end => @close_choice(value)
   }
@@ -136,28 +136,39 @@ fn Parser.report_unreadable(edit self, message: Str) {
   if edit @card is some(card) { card.is_damaged = true }
 }
 
-// A `prior` line further down would look as if it applied only from there on, or to one option.
-fn Parser.is_at_top(edit self, keyword: Str) -> Bool {
+// Reports a mistake, and returns false, after the first card or choice. A `prior` line there would
+// look as if it applied only from there on, or to one option.
+fn Parser.expect_top(edit self, keyword: Keyword) -> Bool {
   if @has_steps {
-    @report("\"{keyword}:\" has to come before the first card or choice")
+    @report("\"{keyword.name}:\" has to come before the first card or choice")
   }
 
   not @has_steps
 }
 
-fn Parser.heading(edit self, keyword: Str, title: Str) -> Heading {
-  if title.is_empty() { @report("\"{keyword}:\" needs a title after it") }
+// Reports a mistake if the title is blank.
+fn Parser.expect_heading(edit self, keyword: Keyword, title: Str) -> Heading {
+  if title.is_empty() { @report("\"{keyword.name}:\" needs a title after it") }
   Heading { title, line: @line }
 }
 
+// Reports a mistake if no card is open.
+fn Parser.expect_card(edit self, keyword: Keyword) -> edit OpenCard? {
+  if @card is none {
+    @report("\"{keyword.name}:\" has to be under a \"card:\" line")
+  }
+
+  @card
+}
+
 fn Parser.set_title(edit self, title: Str) {
-  if not @is_at_top("lesson") { return }
+  if not @expect_top(:lesson) { return }
   if @title is not none { @report("the lesson already has a title") }
-  @title = @heading("lesson", title).title
+  @title = @expect_heading(:lesson, title).title
 }
 
 fn Parser.set_period(edit self, digits: Str) {
-  if not @is_at_top("period") { return }
+  if not @expect_top(:period) { return }
   if @has_period_line { @report("the lesson already has a period") }
   @has_period_line = true
   @period = Length.read(digits)
@@ -190,7 +201,7 @@ fn Parser.open_card(edit self, title: Str, indent: [u8]) {
   claim @has_added(old self, :card(meaning.new_card(Heading { title, line: @line })))
 
   @start_step()
-  @card = OpenCard { heading: @heading("card", title), indent }
+  @card = OpenCard { heading: @expect_heading(:card, title), indent }
 
   // That's how the plan marks a card that may be skipped.
   if syntax.visible_title(title).lower_ascii().ends_with("(optional)") {
@@ -198,13 +209,8 @@ fn Parser.open_card(edit self, title: Str, indent: [u8]) {
   }
 }
 
-fn Parser.current_card(edit self, keyword: Str) -> edit OpenCard? {
-  if @card is none { @report("\"{keyword}:\" has to be under a \"card:\" line") }
-  @card
-}
-
 fn Parser.set_minutes(edit self, digits: Str) {
-  edit card = @current_card("minutes") else return
+  edit card = @expect_card(:minutes) else return
   if card.minutes is not none and not card.is_damaged {
     return @report("the card on line {card.heading.line} already has its minutes")
   }
@@ -223,17 +229,13 @@ fn Parser.set_minutes(edit self, digits: Str) {
 }
 
 fn Parser.set_optional(edit self, value: Str) {
-  edit card = @current_card("optional") else return
+  edit card = @expect_card(:optional) else return
   if card.has_optional_line and not card.is_damaged {
     return @report("the card on line {card.heading.line} already has an \"optional:\" line")
   }
 
   card.has_optional_line = true
-  match value.lower_ascii() {
-    "yes" => card.is_optional = true
-    "no" => card.is_optional = false
-    else => @report("\"optional:\" has to be yes or no")
-  }
+  card.is_optional = read_yes_or_no(value) else return @report("\"optional:\" has to be yes or no")
 }
 
 fn Parser.close_card(edit self) {
@@ -266,15 +268,14 @@ fn Parser.open_choice(edit self, title: Str) {
     @report("choices can't be nested more than {max_nesting.with_commas()} deep")
   }
 
-  @choices.push(OpenChoice { heading: @heading("choice", title) })
+  @choices.push(OpenChoice { heading: @expect_heading(:choice, title) })
 }
 
 // A real choice of Yes and No doesn't have its options indented under a card.
-fn Parser.is_meant_for_optional(self, line: [u8], title: Str) -> Bool {
+fn Parser.is_meant_for_optional(self, indent: [u8], title: Str) -> Bool {
   card = @card else return false
-  line.starts_with(card.indent)
-    and line.get(card.indent.size) is some(' ' | '\t')
-    and title.lower_ascii() is "yes" | "no"
+  is_under_card = indent.size > card.indent.size and indent.starts_with(card.indent)
+  is_under_card and read_yes_or_no(title) is not none
 }
 
 // The card stays open and the line counts as an option, so whichever was meant, it's one mistake.
@@ -290,7 +291,7 @@ fn Parser.open_option(edit self, title: Str) {
   claim @has_added(old self, :option(Heading { title, line: @line }))
 
   @close_card()
-  heading = @heading("option", title)
+  heading = @expect_heading(:option, title)
   spec before = @choices
   edit choice = @choices.last() else return @report("\"option:\" has to be inside a choice")
   choice.options.push(Option { heading, steps: [] })

@@ -99,3 +99,11 @@ pub fn read_entry(line: [u8]) -> Entry? {
 
   Entry { keyword, value }
 }
+
+pub fn read_yes_or_no(value: Str) -> Bool? {
+  match value.lower_ascii() {
+    "yes" => true
+    "no" => false
+    else => none
+  }
+}
