@@ -29,12 +29,12 @@ fn details_for(seed: u64) -> List<Detail> {
 
 type Typist { rng: random.Rng, details: List<Detail>, file: Text = "", line: Int = 0 }
 
-pub fn draw(seed: u64, period: Length? = none) -> Drawn {
+pub fn draw(seed: u64, period_length: Length? = none) -> Drawn {
   var typist = Typist { rng: random.new(seed / 2), details: details_for(seed) }
   typist.file.add(typist.one_of(["", "", "\u{feff}"]))
-  var lesson = Lesson { period, steps: [] }
+  var lesson = Lesson { period_length, steps: [] }
   if typist.rng.below(2) == 0 { lesson.title = typist.heading("lesson").title }
-  if period is some(length) { typist.type_entry("period", "{length.minutes}") }
+  if period_length is some(length) { typist.type_entry("period", "{length.minutes}") }
   lesson.prior = typist.concept_list("prior", one_in: 3)
   lesson.steps = typist.steps(1 + typist.rng.below(4), depth: 2 + Int(seed / 2 % 2))
 
@@ -44,10 +44,10 @@ pub fn draw(seed: u64, period: Length? = none) -> Drawn {
 }
 
 // For a test that walks every path, whatever its seed. A few seeds give far too many to walk.
-pub fn draw_walkable(seed: u64, period: Length? = none) -> Drawn {
-  written = draw(seed, period)
+pub fn draw_walkable(seed: u64, period_length: Length? = none) -> Drawn {
+  written = draw(seed, period_length)
   if path_count(written.lesson.steps) <= 5000 { return written }
-  draw_walkable(seed +% 2, period)  // This seed has the same details.
+  draw_walkable(seed +% 2, period_length)  // This seed has the same details.
 }
 
 // The lessons of the first 800 seeds. Only optional cards give these too many paths to walk.

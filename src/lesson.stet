@@ -26,7 +26,7 @@ pub type Step = card(Card) | choice(Choice)
 pub data Lesson {
   title: Text? = none,
   prior: List<Concept> = [],
-  period: Length? = none,
+  period_length: Length? = none,
   steps: List<Step>,
 }
 

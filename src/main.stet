@@ -43,7 +43,7 @@ claim before io.write_stdout(output) {
 // The period is the last --period, or else the file's.
 spec fn is_chosen(length: Length?, lesson: Lesson) -> Bool {
   any cli.read<Options>(_, _, _, _, _) returned options {
-    length == (options.period.last() else lesson.period)
+    length == (options.period.last() else lesson.period_length)
   }
 }
 
@@ -57,7 +57,8 @@ claim before plan.render(sound, period) {
 claim before reject(_, lesson, _, overrun) {
   parser.parse returned lesson
     and if overrun is some(found) {
-      is_chosen(found.period, lesson) and not schedule.fits(lesson.steps, found.period.minutes)
+      is_chosen(found.period_length, lesson)
+        and not schedule.fits(lesson.steps, found.period_length.minutes)
     } else {
       any length: Length? {
         is_chosen(length, lesson)
@@ -119,7 +120,7 @@ fn main() -> u8 {
 
   // These options are lists so that each value is checked, though only the last is used.
   start = options.start.last()
-  period = (options.period.last() else lesson.period).map(length => Period { length, start })
+  period = (options.period.last() else lesson.period_length).map(length => Period { length, start })
   if period is none and start is not none { return ask_for_period() }
 
   overrun = if period is some(given) {
@@ -155,7 +156,7 @@ fn report_mistakes(file_name: Str, mistakes: [Mistake]) -> u8 {
   }
 
   for mistake in mistakes { io.print_error(report.mistake(file_name, mistake)) }
-  io.print_error(report.conclusion(mistakes.size, "syntax error"))
+  io.print_error(report.syntax_conclusion(mistakes))
   exit_bad_input
 }
 
@@ -167,7 +168,7 @@ fn reject(file_name: Str, lesson: Lesson, found: [Gap], overrun: Overrun?) -> u8
 
   if found.size > 0 { report_gaps(file_name, found, report.Sources.of(lesson)) }
   if overrun is some(too_long) { io.print_error(report.overrun(file_name, too_long) + "\n") }
-  io.print_error(report.conclusion(found.size, "gap", is_too_long: overrun is not none))
+  io.print_error(report.rejection_conclusion(found, overrun))
   exit_rejected
 }
 

@@ -5,20 +5,25 @@ import ./list_meaning { names_in, with_names }
 import ./outline { CardFacts, Mark }
 import ./syntax { Entry }
 
-pub spec data Meaning { title: Text?, prior: List<List<u8>>, period: Int?, marks: List<Mark> }
+pub spec data Meaning {
+  title: Text?,
+  prior: List<List<u8>>,
+  period_minutes: Int?,
+  marks: List<Mark>,
+}
 
 pub spec fn of_lesson(lesson: Lesson) -> Meaning {
   Meaning {
     title: lesson.title,
     prior: lesson.prior,
-    period: lesson.period?.minutes,
+    period_minutes: lesson.period_length?.minutes,
     marks: outline.of_steps(lesson.steps),
   }
 }
 
 // Returns none if one of the lines can't be understood.
 pub spec fn of_lines(lines: [[u8]], prior: [[u8]]) -> Meaning? {
-  last = lines.last() else return Meaning { title: none, prior, period: none, marks: [] }
+  last = lines.last() else return Meaning { title: none, prior, period_minutes: none, marks: [] }
   (earlier, line) = (lines[..lines.size - 1], last.strip_suffix("\r") else last)
   before = try of_lines(earlier, prior)
   if is_mistyped_optional(line, card_indent(earlier)) { return none }
@@ -37,7 +42,7 @@ pub spec fn with_line(before: Meaning, line: [u8], number: Int) -> Meaning? {
   match keyword {
     :lesson => Meaning { ..before, title: value }
     :prior => Meaning { ..before, prior: with_names(before.prior, names_in(value)) }
-    :period => Meaning { ..before, period: value_of_digits(value, 10) }
+    :period => Meaning { ..before, period_minutes: value_of_digits(value, 10) }
     :card => with_mark(before, :card(new_card(heading)))
     :choice => with_mark(before, :choice(heading))
     :option => with_mark(before, :option(heading))
@@ -55,7 +60,7 @@ pub spec fn with_line(before: Meaning, line: [u8], number: Int) -> Meaning? {
 spec fn is_misleading(before: Meaning, keyword: syntax.Keyword, value: Str) -> Bool {
   match keyword {
     :prior => before.marks.size > 0
-    :period => before.marks.size > 0 or before.period is not none
+    :period => before.marks.size > 0 or before.period_minutes is not none
     :lesson => before.title is not none
     :card => syntax.visible_title(value).lower_ascii().ends_with("(optional)")
     :minutes => before.marks.last() is some(:card(card)) and card.minutes is not none

@@ -38,7 +38,7 @@ type Parser {
   line: Int = 0,
   title: Text? = none,
   prior: Set<Concept>,
-  period: Length? = none,
+  period_length: Length? = none,
   has_period_line: Bool = false,  // Its value may have been wrong.
   steps: List<Step> = [],
   has_steps: Bool = false,
@@ -122,7 +122,7 @@ fn Parser.finish(take self) -> Lesson fails Mistakes {
     fail Mistakes { all: @mistakes.sorted_by(each => each.line) }
   }
 
-  Lesson { title: @title, prior: @prior.keys(), period: @period, steps: @steps }
+  Lesson { title: @title, prior: @prior.keys(), period_length: @period_length, steps: @steps }
 }
 
 fn Parser.report_at(edit self, line: Int, message: Str) {
@@ -171,8 +171,8 @@ fn Parser.set_period(edit self, digits: Str) {
   if not @expect_top(:period) { return }
   if @has_period_line { @report("the lesson already has a period") }
   @has_period_line = true
-  @period = Length.read(digits)
-  if @period is none { @report("the period has to be {length_rule}") }
+  @period_length = Length.read(digits)
+  if @period_length is none { @report("the period has to be {length_rule}") }
 }
 
 // Ends the card above, and checks that a card or a choice may start here.

@@ -77,8 +77,9 @@ test "a file from Windows is read" {
   expect parse("\u{feff}card: A\r\nminutes: 5\r\n").steps == [card("A", 1, 5)]
 }
 
-test "a lesson is read as it was meant, however it was typed" (seed: u64, period: Length?) {
-  written = drawn.draw(each(seed, seed +% 1), period)  // One of them may have optional cards.
+test "a lesson is read as it was meant, however it was typed" (seed: u64, period_length: Length?) {
+  // One of them may have optional cards.
+  written = drawn.draw(each(seed, seed +% 1), period_length)
   expect parse(written.file) == written.lesson
 }
 
@@ -208,7 +209,7 @@ test "mistakes in the lesson as a whole" {
 
 test "a lesson may give its period, once, before its first card or choice" {
   quiz = "card: Quiz\nminutes: 10\n"
-  expect parse("PERIOD : 45\nlesson: A\n{quiz}").period == Length { minutes: 45 }
+  expect parse("PERIOD : 45\nlesson: A\n{quiz}").period_length == Length { minutes: 45 }
   expect mistakes("period: 45\nperiod: 45\n{quiz}") == ["2: the lesson already has a period"]
   expect mistakes(
     "choice: A\n{each("period: 45\noption: B", "option: B\nperiod: 45")}\noption: C\nend"

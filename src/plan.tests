@@ -4,7 +4,7 @@ import ./printed
 
 fn plan_for(file: Str) -> Text {
   :sound(sound) = gaps.check(parser.parse(file)) else panic("the test's lesson has a gap")
-  render(sound, sound.lesson.period.map(length => Period { length }))
+  render(sound, sound.lesson.period_length.map(length => Period { length }))
 }
 
 test "a plan shows the running times, the cards and the choices" {

@@ -86,7 +86,7 @@ fn Bell.option_text(self, heading: Heading) -> Text {
 }
 
 pub fn expected_plan(lesson: Lesson, start: Int? = none) -> List<Item> {
-  bell = lesson.period.map(length => {
+  bell = lesson.period_length.map(length => {
     Bell { minutes: length.minutes, start, trials: model.trials(lesson.steps) }
   })
 
@@ -185,14 +185,14 @@ pub fn allowed_rejection(lesson: Lesson) -> List<List<Text>> {
 
 // Returns none if there's no period, or if some path fits it.
 pub fn overrun_text(lesson: Lesson) -> Text? {
-  period = (try lesson.period).minutes
+  period_minutes = (try lesson.period_length).minutes
   times = model.times_by_trying(lesson.steps)
-  if times.any(time => time <= period) { return none }
+  if times.any(time => time <= period_minutes) { return none }
 
   // The walks are listed with earlier options first, and with a card skipped before it's done.
   least = times.sorted()[0]
   picks = model.all_walks(lesson.steps)[try times.find(least)].picks
-  start = "-: the lesson takes at least {least} min, but the period is {period} min\n"
+  start = "-: the lesson takes at least {least} min, but the period is {period_minutes} min\n"
   if picks.is_empty() {
     return start + "  It has no choices, so there's only one path."
   }

@@ -29,7 +29,7 @@ pub fn gap(file_name: Str, found: Gap, sources: Sources) -> Text {
 
 pub fn overrun(file_name: Str, found: Overrun) -> Text {
   var rows: List<Text> = [
-    "{file_name}: the lesson takes at least {found.shortest} min, but the period is {found.period.minutes} min",
+    "{file_name}: the lesson takes at least {found.shortest} min, but the period is {found.period_length.minutes} min",
   ]
   if found.picks.is_empty() { rows.push("  It has no choices, so there's only one path.") }
   if found.picks.any(pick => pick is :skip(_)) {
@@ -122,9 +122,15 @@ fn difference(suggested: Str, needed: Str) -> Text {
 
 fn cite(heading: Heading) -> Text { "\"{heading.title}\" (line {heading.line})" }
 
-pub fn conclusion(count: Int, noun: Str, is_too_long: Bool = false) -> Text {
-  var reasons = List<Text>()
-  if count > 0 { reasons.push("has {count.with_noun(noun)}") }
-  if is_too_long { reasons.push("doesn't fit the period") }
-  "No plan was printed: the lesson {reasons.join(" and ")}."
+pub fn syntax_conclusion(mistakes: [Mistake]) -> Text {
+  conclusion("has {mistakes.size.with_noun("syntax error")}")
 }
+
+pub fn rejection_conclusion(found: [Gap], too_long: Overrun?) -> Text {
+  var reasons = List<Text>()
+  if not found.is_empty() { reasons.push("has {found.size.with_noun("gap")}") }
+  if too_long is not none { reasons.push("doesn't fit the period") }
+  conclusion(reasons.join(" and "))
+}
+
+fn conclusion(reason: Str) -> Text { "No plan was printed: the lesson {reason}." }

@@ -12,14 +12,14 @@ pub spec fn fits(steps: [Step], minutes: Int) -> Bool {
 }
 
 // Even the quickest path, which makes these picks, takes longer than the period.
-pub data Overrun { period: Length, shortest: Int, picks: List<Pick> }
+pub data Overrun { period_length: Length, shortest: Int, picks: List<Pick> }
 
-pub fn find_overrun(steps: [Step], period: Length) -> Overrun? {
-  claim (result is none) == fits(steps, period.minutes)
+pub fn find_overrun(steps: [Step], period_length: Length) -> Overrun? {
+  claim (result is none) == fits(steps, period_length.minutes)
 
   // The picks are a whole path that takes the time given, and no path is quicker.
   claim if result is some(overrun) {
-    overrun.period == period
+    overrun.period_length == period_length
       and is_path(steps, overrun.picks)
       and minutes_on(steps, overrun.picks) == overrun.shortest
       and not fits(steps, overrun.shortest - 1)
@@ -31,8 +31,8 @@ pub fn find_overrun(steps: [Step], period: Length) -> Overrun? {
   }
 
   shortest = timing.of_steps(steps).shortest
-  if shortest <= period.minutes { return none }
-  Overrun { period, shortest, picks: timing.quickest_picks(steps) }
+  if shortest <= period_length.minutes { return none }
+  Overrun { period_length, shortest, picks: timing.quickest_picks(steps) }
 }
 
 pub type Limit =
@@ -64,22 +64,23 @@ spec fn option_points(done: [Step], options: [Option], ahead: [Step]) -> [Point]
     + points(done, last.steps, ahead)
 }
 
-spec fn is_right(limit: Limit, point: Point, period: Int) -> Bool {
+spec fn is_right(limit: Limit, point: Point, period_minutes: Int) -> Bool {
   whole = point.done + point.ahead
   match limit {
     // From that minute, some way through the rest finishes in time. From the next, none does.
-    :latest(minute) => fits(whole, period)
-      and fits(point.ahead, period - minute)
-      and not fits(point.ahead, period - (minute + 1))
-    :over(excess) => not fits(whole, period)
-      and fits(whole, period + excess)
-      and not fits(whole, period + excess - 1)
+    :latest(minute) => fits(whole, period_minutes)
+      and fits(point.ahead, period_minutes - minute)
+      and not fits(point.ahead, period_minutes - (minute + 1))
+    :over(excess) => not fits(whole, period_minutes)
+      and fits(whole, period_minutes + excess)
+      and not fits(whole, period_minutes + excess - 1)
   }
 }
 
-spec fn are_right(found: [Deadline], expected: [Point], period: Int) -> Bool {
+spec fn are_right(found: [Deadline], expected: [Point], period_minutes: Int) -> Bool {
   found.size == expected.size and every at, deadline in found {
-    deadline.heading == expected[at].heading and is_right(deadline.limit, expected[at], period)
+    deadline.heading == expected[at].heading
+      and is_right(deadline.limit, expected[at], period_minutes)
   }
 }
 
@@ -87,16 +88,16 @@ spec fn are_right(found: [Deadline], expected: [Point], period: Int) -> Bool {
 // there and still finish.
 type Window { earliest: Int, latest: Int }
 
-spec fn is_window(window: Window, done: [Step], ahead: [Step], period: Int) -> Bool {
-  is_shortest(done, window.earliest) and is_shortest(ahead, period - window.latest)
+spec fn is_window(window: Window, done: [Step], ahead: [Step], period_minutes: Int) -> Bool {
+  is_shortest(done, window.earliest) and is_shortest(ahead, period_minutes - window.latest)
 }
 
 // Lists a deadline for each card and each option, in the order of the file.
-pub fn deadlines(steps: [Step], period: Length) -> List<Deadline> {
-  claim are_right(result, points([], steps, []), period.minutes)
+pub fn deadlines(steps: [Step], period_length: Length) -> List<Deadline> {
+  claim are_right(result, points([], steps, []), period_length.minutes)
 
-  var schedule = Schedule { period: period.minutes }
-  start = Window { earliest: 0, latest: period.minutes - timing.of_steps(steps).shortest }
+  var schedule = Schedule { period_minutes: period_length.minutes }
+  start = Window { earliest: 0, latest: period_length.minutes - timing.of_steps(steps).shortest }
   proof timing.no_steps()
   schedule.add_steps(steps, start, proof_only([]), proof_only([]))
   schedule.deadlines
@@ -106,17 +107,18 @@ pub fn deadlines(steps: [Step], period: Length) -> List<Deadline> {
 type Others = ProofOnly<List<Step>>
 
 type Schedule {
-  period: Int,
+  period_minutes: Int,
   deadlines: List<Deadline> = [],
   covered: ProofOnly<List<Point>> = proof_only([]),
 }
-  claim are_right(@deadlines, @covered, @period)
+  claim are_right(@deadlines, @covered, @period_minutes)
 
 fn Schedule.add(edit self, heading: Heading, window: Window, done: Others, ahead: Others) {
-  proved require is_window(window, done, ahead, @period)
-  claim @period == old @period and @covered == old @covered + [Point { heading, done, ahead }]
+  proved require is_window(window, done, ahead, @period_minutes)
+  claim @period_minutes == old @period_minutes
+    and @covered == old @covered + [Point { heading, done, ahead }]
 
-  proof timing.shortest_adds(done, window.earliest, ahead, @period - window.latest)
+  proof timing.shortest_adds(done, window.earliest, ahead, @period_minutes - window.latest)
   excess = window.earliest - window.latest
   limit: Limit = if excess > 0 { :over(excess) } else { :latest(window.latest) }
   @deadlines.push(Deadline { heading, limit })
@@ -124,22 +126,23 @@ fn Schedule.add(edit self, heading: Heading, window: Window, done: Others, ahead
 }
 
 fn Schedule.add_steps(edit self, steps: [Step], start: Window, done: Others, ahead: Others) {
-  proved require is_window(start, done, steps + ahead, @period)
-  claim @period == old @period and @covered == old @covered + points(done, steps, ahead)
+  proved require is_window(start, done, steps + ahead, @period_minutes)
+  claim @period_minutes == old @period_minutes
+    and @covered == old @covered + points(done, steps, ahead)
 
   var window = start
   for at, step in steps {
     invariant @covered == old @covered + points(done, steps[..at], steps[at..] + ahead)
 
     // A step's quickest time moves from what's ahead to what's done, so both ends shift by it.
-    invariant is_window(window, done + steps[..at], steps[at..] + ahead, @period)
+    invariant is_window(window, done + steps[..at], steps[at..] + ahead, @period_minutes)
 
     spec before = done + steps[..at]
     spec rest = steps[at + 1..] + ahead
     minutes = timing.of_step(step).shortest
     after = Window { earliest: window.earliest + minutes, latest: window.latest + minutes }
     proof timing.shortest_adds(before, window.earliest, [step], minutes)
-    proof timing.shortest_subtracts([step], minutes, rest, @period - window.latest)
+    proof timing.shortest_subtracts([step], minutes, rest, @period_minutes - window.latest)
     match step {
       :card(card) => {
         // A class that ends a card has spent its minutes, even if the quickest path skips it.
@@ -160,13 +163,14 @@ fn Schedule.add_steps(edit self, steps: [Step], start: Window, done: Others, ahe
 
 // `around` has the soonest that the choice can start, and the latest that it can end.
 fn Schedule.add_options(edit self, options: [Option], around: Window, done: Others, ahead: Others) {
-  proved require is_window(around, done, ahead, @period)
-  claim @period == old @period and @covered == old @covered + option_points(done, options, ahead)
+  proved require is_window(around, done, ahead, @period_minutes)
+  claim @period_minutes == old @period_minutes
+    and @covered == old @covered + option_points(done, options, ahead)
 
   for option in options {
     minutes = timing.of_steps(option.steps).shortest
     start = Window { earliest: around.earliest, latest: around.latest - minutes }
-    proof timing.shortest_adds(option.steps, minutes, ahead, @period - around.latest)
+    proof timing.shortest_adds(option.steps, minutes, ahead, @period_minutes - around.latest)
     @add(option.heading, start, done, proof_only(option.steps + ahead))
     @add_steps(option.steps, start, done, ahead)
   }

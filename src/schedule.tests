@@ -47,17 +47,17 @@ test "an optional card's limit counts its own minutes, and no other optional car
 
 test "the limits are those that trying every path finds" (seed: u64, room: u8) {
   steps = drawn.draw_walkable(seed).lesson.steps
-  period = Length { minutes: 1 + Int(room) % 60 }
+  period_length = Length { minutes: 1 + Int(room) % 60 }
   trials = model.trials(steps)
-  found = deadlines(steps, period)
+  found = deadlines(steps, period_length)
   expect found.map(deadline => deadline.heading.line) == trials.keys().sorted()
   for deadline in found {
     trial = trials.get(deadline.heading.line) else panic("each line has a trial")
     expect deadline.limit
-      == if trial.whole <= period.minutes {
-        :latest(period.minutes - trial.rest)
+      == if trial.whole <= period_length.minutes {
+        :latest(period_length.minutes - trial.rest)
       } else {
-        :over(trial.whole - period.minutes)
+        :over(trial.whole - period_length.minutes)
       }
   }
 }

@@ -76,7 +76,7 @@ test "with a period, a lesson's text leads to the times or the rejection that it
 
   with_lesson("", () => {
     (known, outcome) = run_drawn(written, also_known, options)
-    lesson = Lesson { ..known, period: given else in_file }
+    lesson = Lesson { ..known, period_length: given else in_file }
     if also_known.size < missing.size or printed.overrun_text(lesson) is not none {
       return expect_rejection(lesson, outcome)
     }

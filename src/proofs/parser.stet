@@ -5,7 +5,7 @@ spec fn Parser.meaning(self) -> Meaning {
   Meaning {
     title: @title,
     prior: @prior.keys(),
-    period: @period?.minutes,
+    period_minutes: @period_length?.minutes,
     marks: @closed_marks() + card_marks(@card),
   }
 }
@@ -44,7 +44,7 @@ spec fn has_room(choices: [OpenChoice]) -> Bool {
 // Whatever is open has somewhere to go, so closing it won't drop it.
 spec fn Parser.is_orderly(self) -> Bool {
   @choices.size <= max_nesting
-    and (@has_period_line or @period is none)
+    and (@has_period_line or @period_length is none)
     and (@has_steps or (@steps.size == 0 and @choices.size == 0 and @card is none))
     and (@choices.size == 0 or has_room(@choices[..@choices.size - 1]))
     and if @card is some(card) {
