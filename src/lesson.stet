@@ -16,7 +16,7 @@ pub data Card {
   notes: List<Text> = [],
 }
 
-// One of a choice's alternatives. It may have no steps, which makes the others optional.
+// One of a choice's alternatives. It may have no steps, so that the teacher can pick doing nothing.
 pub data Option { heading: Heading, steps: List<Step> }
 
 pub data Choice { heading: Heading, options: List<Option> } where options.size >= 2

@@ -58,8 +58,11 @@ fn instruction(pick: Pick) -> Text {
 
 // Where a lesson's concepts come from, for suggesting how to close a gap.
 pub type Sources {
-  cards: Map<Concept, List<Heading>>,  // The cards that teach each concept.
-  spellings: Map<Text, Concept>,       // What's taught or already known, by its name in lower case.
+  // The cards that teach each concept.
+  cards: Map<Concept, List<Heading>>,
+  // What's taught or already known, by its case-folded name. Folding matches more than lower case
+  // does, such as "ß" with "ss".
+  spellings: Map<Text, Concept>,
 }
 
 spec fn is_listed(sources: Map<Concept, List<Heading>>, concept: Concept, card: Heading) -> Bool {
@@ -111,7 +114,8 @@ fn Sources.hint(self, concept: Concept) -> Text {
   "No card teaches it. If students already know it, list it under \"prior:\"."
 }
 
-// Says how two names with the same name_key first differ, which may be impossible to see.
+// Says how two names that fold alike first differ. That needn't be in their capitals, and may be
+// impossible to see.
 fn difference(suggested: Str, needed: Str) -> Text {
   shared = suggested.common_prefix(needed).size
   (some(theirs), some(ours)) = (suggested[shared..].chars.first(), needed[shared..].chars.first())
