@@ -31,6 +31,7 @@ type OpenCard {
   // card, so missing or repeated lines aren't reported as well.
   is_damaged: Bool = false,
 }
+  claim every byte in @indent { byte is ' ' | '\t' }
 
 type OpenChoice { heading: Heading, options: List<Option> = [] }
 
@@ -91,7 +92,7 @@ fn Parser.read_line(edit self, line: [u8]) {
     :lesson => @set_title(value)
     :prior => if @expect_top(:prior) { add_concepts(edit @prior, value) }
     :period => @set_period(value)
-    :card => @open_card(value, indent_of(line))
+    :card => @open_card(line, value)
     :minutes => @set_minutes(value)
     :optional => @set_optional(value)
     :needs => if edit @expect_card(:needs) is some(card) { add_concepts(edit card.needs, value) }
@@ -100,7 +101,7 @@ fn Parser.read_line(edit self, line: [u8]) {
     }
     :note => if edit @expect_card(:note) is some(card) { card.notes.push(value) }
     :choice => @open_choice(value)
-    :option if @is_meant_for_optional(indent_of(line), value) => @suggest_optional(value)
+    :option if @is_meant_for_optional(line, value) => @suggest_optional(value)
     :option => @open_option(value)
     :end => @close_choice(value)
   }
@@ -197,11 +198,11 @@ fn Parser.add_step(edit self, take step: Step) {
   if edit choice.options.last() is some(option) { option.steps.push(step) }
 }
 
-fn Parser.open_card(edit self, title: Str, indent: [u8]) {
+fn Parser.open_card(edit self, line: [u8], title: Str) {
   claim @has_added(old self, :card(meaning.new_card(Heading { title, line: @line })))
 
   @start_step()
-  @card = OpenCard { heading: @expect_heading(:card, title), indent }
+  @card = OpenCard { heading: @expect_heading(:card, title), indent: indent_of(line) }
 
   // That's how the plan marks a card that may be skipped.
   if syntax.visible_title(title).lower_ascii().ends_with("(optional)") {
@@ -272,10 +273,16 @@ fn Parser.open_choice(edit self, title: Str) {
 }
 
 // A real choice of Yes and No doesn't have its options indented under a card.
-fn Parser.is_meant_for_optional(self, indent: [u8], title: Str) -> Bool {
+fn Parser.is_meant_for_optional(self, line: [u8], title: Str) -> Bool {
   card = @card else return false
-  is_under_card = indent.size > card.indent.size and indent.starts_with(card.indent)
-  is_under_card and read_yes_or_no(title) is not none
+  is_indented_under(line, card) and read_yes_or_no(title) is not none
+}
+
+fn is_indented_under(line: [u8], card: OpenCard) -> Bool {
+  claim result == (line.starts_with(card.indent + " ") or line.starts_with(card.indent + "\t"))
+
+  indent = indent_of(line)
+  indent.size > card.indent.size and indent.starts_with(card.indent)
 }
 
 // The card stays open and the line counts as an option, so whichever was meant, it's one mistake.
