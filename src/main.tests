@@ -30,6 +30,25 @@ test "a sound lesson's plan is printed, from a file or from standard input" with
   })
 }
 
+test "a lesson from Windows is read from standard input" with scenarios {
+  top = "\u{feff}LESSON: Ratios\r\n# From last year\r\nprior: fractions\r\n"
+  card = "card: Recipes\r\n\tminutes: 12\r\n\tneeds: fractions\r\n"
+  with_lesson("", () => {
+    stdout = """
+      Ratios
+      ========================================================================
+      Shortest running time: 12 min
+      Longest running time:  12 min
+      Prior knowledge:       fractions
+
+      [ ] Recipes ..................................................... 12 min
+          Needs:   fractions
+
+      """
+    expect run_command("-", input: top + card) == CommandResult { exit_code: 0, stdout }
+  })
+}
+
 test "a misspelled keyword stops the plan, since it may hide a need" with scenarios {
   with_lesson("card: A\nminutes: 1\nneed: x\nend", () => {
     keywords =

@@ -155,6 +155,25 @@ test "deep choices and long text stay on the page, and in order" {
   expect plan.split('<').filter_map(part => part.cut('>').0.to_int()) == List.filled_by(120, n => n)
 }
 
+test "the first page holds 26 short cards, and the next has the title and its number" {
+  var file = "lesson: Stations\n"
+  var expected = """
+    Stations
+    ========================================================================
+    Shortest running time: 54 min
+    Longest running time:  54 min
+    Prior knowledge:       none
+
+    """
+  for n in 1..=27 {
+    file.add("card: Station {n}\n  minutes: 2\n")
+    if n == 27 { expected.add("\u{c}{"Stations".pad_end(61)}Page 2 of 2\n") }
+    expected.add("\n" + "[ ] Station {n} ".pad_end(66, '.') + " 2 min\n")
+  }
+
+  expect plan_for(file) == expected
+}
+
 test "later pages are numbered, and no break parts a card's rows or a heading from its card" {
   // Each extra note moves the page breaks by a row.
   start = "lesson: Long\ncard: Start\nminutes: 1\n" + "note: .\n".repeat(each(0..12))

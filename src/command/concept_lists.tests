@@ -93,6 +93,28 @@ test "a pasted keyword is refused in --prior too" with scenarios {
   })
 }
 
+test "a keyword that's joined to an opening bracket is part of a name" with scenarios {
+  lesson = """
+    card: Boats
+      minutes: 10
+      teaches: buoyancy (needs: mass)
+    """
+  with_lesson(lesson, () => {
+    stdout = """
+      Lesson plan
+      ========================================================================
+      Shortest running time: 10 min
+      Longest running time:  10 min
+      Prior knowledge:       none
+
+      [ ] Boats ....................................................... 10 min
+          Teaches: buoyancy (needs: mass)
+
+      """
+    expect run_command("in") == CommandResult { exit_code: 0, stdout }
+  })
+}
+
 test "pieces of names in brackets don't meet a need" with scenarios {
   lesson = """
     card: Methods

@@ -195,6 +195,53 @@ test "an optional card says that it's too long even if its option does" with sce
   })
 }
 
+test "an optional card of 0 minutes is too long if its option is" with scenarios {
+  lesson = """
+    period: 20
+    choice: Activity
+      option: Lab
+        card: Titrate
+          minutes: 30
+        card: Hand out the extra sheet
+          minutes: 0
+          optional: yes
+      option: Video
+        card: Watch
+          minutes: 12
+    end
+    """
+  with_lesson(lesson, () => {
+    stdout = """
+      Lesson plan
+      ========================================================================
+      Shortest running time: 12 min
+      Longest running time:  30 min
+      Class period:          20 min
+      Prior knowledge:       none
+
+      CHOICE 1: Activity (pick one) ................................ 12-30 min
+      |
+      +-( ) Option 1A: Lab ............................................ 30 min
+      |     Too long: 10 min over at best
+      |
+      |   [ ] Titrate ................................................. 30 min
+      |
+      |   [ ] Hand out the extra sheet (optional) ...................... 0 min
+      |       Too long: 10 min over at best
+      |
+      +-( ) Option 1B: Video .......................................... 12 min
+      |     Pick by: minute 8
+      |
+      |   [ ] Watch ................................................... 12 min
+      |       End by:  minute 20
+      |
+      END OF CHOICE 1
+
+      """
+    expect run_command("in") == CommandResult { exit_code: 0, stdout }
+  })
+}
+
 const quiz_with_puzzle = """
   card: Quiz
     minutes: 20
@@ -289,7 +336,7 @@ test "a wrong or repeated optional: is a syntax error" with scenarios {
 
 test "a title can't pass a card off as optional" with scenarios {
   lesson = """
-    card: Clip (Optional)
+    card: {each("Clip (Optional)", "Clip (op\u{ad}tional)\u{200b}")}
       minutes: 4
       teaches: density
     card: Sink or float

@@ -73,6 +73,14 @@ test "gaps are reported ahead of the length, and syntax errors instead of both" 
   })
 }
 
+test "a rejection ends by counting the gaps and saying that nothing fits" with scenarios {
+  with_lesson("period: 9\ncard: Quiz\n  minutes: 10\n  needs: mass, volume\n", () => {
+    outcome = run_command("in")
+    expect outcome.exit_code == 1 and outcome.stdout == ""
+    expect outcome.stderr.ends_with("the lesson has 2 gaps and doesn't fit the period.\n")
+  })
+}
+
 test "--period wins over the file's line, whether it's longer or shorter" with scenarios {
   with_lesson("period: 40\n{example}", () => {
     expect run_command("in --period 45").stdout.contains("Class period:          45 min\n")
@@ -85,6 +93,34 @@ test "--period wins over the file's line, whether it's longer or shorter" with s
     expect refused.stderr.starts_with(
       "in: the lesson takes at least 25 min, but the period is 24 min"
     )
+  })
+}
+
+test "the last --start is used, as the last --period is" with scenarios {
+  lesson = """
+    card: Quiz
+      minutes: 10
+    card: Go over it
+      minutes: 15
+    """
+  with_lesson(lesson, () => {
+    stdout = """
+      Lesson plan
+      ========================================================================
+      Shortest running time: 25 min
+      Longest running time:  25 min
+      Class period:          30 min, 13:40-14:10
+      Prior knowledge:       none
+
+      [ ] Quiz ........................................................ 10 min
+          End by:  13:55
+
+      [ ] Go over it .................................................. 15 min
+          End by:  14:10
+
+      """
+    expect run_command("in --start 8:00 --period 20 --start 13:40 --period 30")
+      == CommandResult { exit_code: 0, stdout }
   })
 }
 
