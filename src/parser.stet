@@ -275,7 +275,7 @@ fn Parser.open_choice(edit self, title: Str) {
 // A real choice of Yes and No doesn't have its options indented under a card.
 fn Parser.is_meant_for_optional(self, line: [u8], title: Str) -> Bool {
   card = @card else return false
-  is_indented_under(line, card) and read_yes_or_no(title) is not none
+  read_yes_or_no(title) is not none and is_indented_under(line, card)
 }
 
 fn is_indented_under(line: [u8], card: OpenCard) -> Bool {
